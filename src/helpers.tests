@@ -1,0 +1,18 @@
+// Lets tests write signs, matches and clues as a player sees them.
+import ./clues { Clue, Line }
+import ./signs { Match, Sign, word_count }
+
+pub fn sign(glyph: Str) -> Sign { Sign.parse(glyph) else panic("there's no sign {glyph}") }
+
+pub fn pair(a: Str, b: Str) -> Match {
+  Match.between(sign(a), sign(b)) else panic("{a} and {b} are in the same script")
+}
+
+pub fn line(glyphs: Str) -> Line {
+  found = glyphs.words().map(glyph => sign(glyph))
+  var has = [false; word_count]
+  for each_sign in found { has[each_sign.place] = true }
+  Line { script: found[0].script, has }
+}
+
+pub fn parallel(a: Str, b: Str) -> Clue { :parallel(line(a), line(b)) }
