@@ -33,6 +33,14 @@ pub fn Grid.of(evidence: [Clue]) -> Grid {
 
 pub fn Grid.is_open(self, a: Sign, b: Sign) -> Bool { @rows[a.script][a.place][b.script][b.place] }
 
+pub fn Grid.candidates(self, sign: Sign, script: Script) -> List<Sign> {
+  claim every reading: Reading {
+    if @allows(reading) { result.has(reading.counterpart(sign, script)) }
+  }
+
+  signs.signs_of(script).filter(other => @is_open(sign, other))
+}
+
 pub fn Grid.candidate_count(self, sign: Sign, script: Script) -> Int {
   @rows[sign.script][sign.place][script].count(is_open => is_open)
 }
