@@ -1,6 +1,9 @@
-// Lets tests write signs, matches and clues as a player sees them.
+// Lets tests write signs, matches and clues as a player sees them, and start games.
+import random
 import ./clues { Clue, Line }
+import ./game { Game }
 import ./signs { Match, Sign, word_count }
+import ./stone { Stone }
 
 pub fn sign(glyph: Str) -> Sign { Sign.parse(glyph) else panic("there's no sign {glyph}") }
 
@@ -16,3 +19,8 @@ pub fn line(glyphs: Str) -> Line {
 }
 
 pub fn parallel(a: Str, b: Str) -> Clue { :parallel(line(a), line(b)) }
+
+pub fn new_game(seed: Int) -> Game {
+  var rng = random.new(seed)
+  Game.new(Stone.carve(edit rng))
+}

@@ -1,0 +1,97 @@
+// The rules of the race. Every scholar's move, human or not, goes through Game.play.
+import ./clues { Clue, fits, is_forced }
+import ./deduction
+import ./journal { Paper, Scholar, Verdict }
+import ./signs { Match }
+import ./stone { FragmentId, Stone }
+
+pub type Move = study(FragmentId) | publish(Match)
+
+pub type Refusal = already_studied | already_published(Paper) | game_over
+
+// Everyone sees who takes which fragment, though not what they find on it.
+pub data Study { scholar: Scholar, fragment: FragmentId }
+
+pub type Game {
+  pub readonly stone: Stone,
+  pub readonly studies: List<Study> = [],
+  pub readonly papers: List<Paper> = [],
+  pub readonly turn: Scholar = :you,
+}
+  // No match is published twice, so none earns credit twice.
+  claim every i in 0..@papers.size {
+    every j in 0..i { @papers[i].pair != @papers[j].pair }
+  }
+  // Every correct claim in the journal has earned credit, and no wrong one has.
+  claim every paper in @papers { (paper.verdict.credit > 0) == @stone.truth.has(paper.pair) }
+  // What was called proven is true.
+  claim every paper in @papers {
+    if paper.is_proven { @stone.truth.has(paper.pair) }
+  }
+
+pub fn Game.new(take stone: Stone) -> Game { Game { stone } }
+
+pub fn Game.has_studied(self, scholar: Scholar, fragment: FragmentId) -> Bool {
+  @studies.has(Study { scholar, fragment })
+}
+
+pub fn Game.evidence(self, scholar: Scholar) -> List<Clue> {
+  // A scholar's evidence is the journal and their own fragments, and nothing else.
+  claim every clue in result {
+    (any paper in @papers { clue == paper.clue() })
+      or (any study in @studies {
+        study.scholar == scholar and clue == @stone.clue(study.fragment)
+      })
+  }
+
+  claim fits(@stone.truth, result)
+
+  own = @studies.filter(study => study.scholar == scholar)
+  journal.public_evidence(@papers) + own.map(study => @stone.clue(study.fragment))
+}
+
+// The stone has been read once the journal alone forces every match.
+pub fn Game.is_over(self) -> Bool { deduction.is_conclusive(journal.public_evidence(@papers)) }
+
+fn Game.refusal(self, move: Move) -> Refusal? {
+  if @is_over() { return :game_over }
+  match move {
+    :study(fragment) => if @has_studied(@turn, fragment) { :already_studied } else { none }
+    :publish(pair) => :already_published(try journal.paper_on(@papers, pair))
+  }
+}
+
+// Makes a move for the scholar whose turn it is, or fails with a Refusal.
+pub fn Game.play(edit self, move: Move) {
+  claim if fails { identical(self, old self) }
+  claim identical(@stone, old @stone)
+  claim if move is :study(_) { @papers == old @papers }
+  claim if move is :publish(pair) {
+    // The first claim of a match is always taken, and a later one never is.
+    succeeds == (not (old self).is_over() and every paper in old @papers { paper.pair != pair })
+  }
+
+  claim if succeeds and move is :publish(pair) {
+    @papers.last() is some(paper)
+      and @papers == old @papers + [paper]
+      and paper.pair == pair
+      and paper.author == old @turn
+      and if paper.is_proven { is_forced((old self).evidence(paper.author), pair) }
+  }
+
+  if @refusal(move) is some(reason) { fail reason }
+  match move {
+    :study(fragment) => @studies.push(Study { scholar: @turn, fragment })
+    :publish(pair) => {
+      is_proven = deduction.forces(@evidence(@turn), pair)
+      @papers.push(Paper { author: @turn, pair, verdict: @judge(pair), is_proven })
+    }
+  }
+
+  @turn = @turn.next()
+}
+
+fn Game.judge(self, pair: Match) -> Verdict {
+  if not @stone.truth.has(pair) { return :wrong }
+  if deduction.forces(journal.public_evidence(@papers), pair) { :footnote } else { :discovery }
+}
