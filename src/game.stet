@@ -3,7 +3,7 @@ import ./clues { Clue, fits, is_forced }
 import ./deduction
 import ./journal { Paper, Scholar, Verdict }
 import ./signs { Match }
-import ./stone { FragmentId, Stone }
+import ./stone { Exhibit, FragmentId, Stone }
 
 pub type Move = study(FragmentId) | publish(Match)
 
@@ -11,6 +11,15 @@ pub type Refusal = already_studied | already_published(Paper) | game_over
 
 // Everyone sees who takes which fragment, though not what they find on it.
 pub data Study { scholar: Scholar, fragment: FragmentId }
+
+// All that one scholar knows. The rivals decide from this, and never get the Game.
+pub data View {
+  me: Scholar,
+  exhibits: List<Exhibit>,
+  studies: List<Study>,
+  papers: List<Paper>,
+  evidence: List<Clue>,
+}
 
 pub type Game {
   pub readonly stone: Stone,
@@ -48,6 +57,30 @@ pub fn Game.evidence(self, scholar: Scholar) -> List<Clue> {
 
   own = @studies.filter(study => study.scholar == scholar)
   journal.public_evidence(@papers) + own.map(study => @stone.clue(study.fragment))
+}
+
+pub fn Game.view(self, me: Scholar) -> View {
+  View {
+    me,
+    exhibits: @stone.exhibits(),
+    studies: @studies,
+    papers: @papers,
+    evidence: @evidence(me),
+  }
+}
+
+// Change the answer, or what's under any crust that I haven't cleaned, and my view is the same.
+pub proof fn views_keep_secrets(a: Game, b: Game, me: Scholar) {
+  require a.studies == b.studies, a.papers == b.papers
+  require every id in 0..stone.fragment_count {
+    a.stone.fragments[id].face == b.stone.fragments[id].face
+      and a.stone.fragments[id].crusted.script == b.stone.fragments[id].crusted.script
+      and if a.has_studied(me, id) {
+        a.stone.fragments[id].crusted == b.stone.fragments[id].crusted
+      }
+  }
+
+  claim a.view(me) == b.view(me)
 }
 
 // The stone has been read once the journal alone forces every match.

@@ -163,3 +163,15 @@ fn Grid.has_link(self, a: Sign, b: Sign, script: Script) -> Bool {
 pub fn Grid.pins(self, pair: Match) -> Bool {
   @only_candidate(pair.first, pair.second.script) == pair.second
 }
+
+// How many matches are still possible.
+pub fn Grid.open_count(self) -> Int {
+  var count = 0
+  for script in 0..3 {
+    for place in 0..word_count {
+      count += @candidate_count(Sign { script, place }, (script + 1) % 3)
+    }
+  }
+
+  count
+}

@@ -1,0 +1,120 @@
+// A scholar's estimates of what a move would gain or give away.
+//
+// The scholar imagines several readings that fit their own evidence. They saw which fragments the
+// others took, so in each of those worlds they can work out what the others would know.
+import random { Rng }
+import ./clues { Clue }
+import ./deduction
+import ./game { View }
+import ./grid { Grid }
+import ./journal { Scholar, Verdict }
+import ./reading { Reading }
+import ./signs { Match }
+import ./stone { Exhibit, FragmentId }
+
+const world_count = 24
+
+// `others` has what each other scholar would have worked out, if this reading were the true one.
+type World { reading: Reading, unpublished: List<Match>, others: List<Grid> }
+
+pub type Outlook { exhibits: List<Exhibit>, public: Grid, own: Grid, worlds: List<World> }
+
+// What a claim would newly let the other scholars prove, on average, and what that's worth.
+pub data Giveaway { matches: F64, credit: F64 }
+
+pub fn Outlook.new(view: View, edit rng: Rng) -> Outlook {
+  var worlds = List<World>()
+  for _ in 0..world_count {
+    worlds.push(world_of(view, deduction.imagine(view.evidence, edit rng)))
+  }
+
+  Outlook {
+    exhibits: view.exhibits,
+    public: worked_out(journal.public_evidence(view.papers)),
+    own: worked_out(view.evidence),
+    worlds,
+  }
+}
+
+fn world_of(view: View, reading: Reading) -> World {
+  others = Scholar.all.filter(scholar => scholar != view.me).map(scholar => {
+    theirs = view.studies.filter(study => study.scholar == scholar)
+    imagined = theirs.map(study => imagined_clue(view.exhibits[study.fragment], reading))
+    worked_out(journal.public_evidence(view.papers) + imagined)
+  })
+
+  unpublished = reading.matches().filter(pair => journal.paper_on(view.papers, pair) is none)
+  World { reading, unpublished, others }
+}
+
+fn imagined_clue(exhibit: Exhibit, reading: Reading) -> Clue {
+  :parallel(exhibit.face, exhibit.face.translated(reading, exhibit.crusted_script))
+}
+
+fn worked_out(evidence: [Clue]) -> Grid {
+  var grid = Grid.of(evidence)
+  grid.follow_chains()
+  grid
+}
+
+fn after(take grid: Grid, clue: Clue) -> Grid {
+  grid.note(clue)
+  grid.follow_chains()
+  grid
+}
+
+fn credit_given(public: Grid, pair: Match) -> F64 {
+  F64(if public.pins(pair) { Verdict.footnote.credit } else { Verdict.discovery.credit })
+}
+
+fn Outlook.share(self, holds: fn(World) -> Bool) -> F64 {
+  F64(@worlds.count(holds)) / F64(world_count)
+}
+
+// What a correct claim would earn now.
+pub fn Outlook.credit(self, pair: Match) -> F64 { credit_given(@public, pair) }
+
+// The unpublished matches of one possible reading. A likely match is likely to be among them.
+pub fn Outlook.hunches(self) -> List<Match> { @worlds[0].unpublished }
+
+pub fn Outlook.chance_of(self, pair: Match) -> F64 { @share(world => world.reading.has(pair)) }
+
+// The chance that someone else can already prove it, and so may publish first.
+pub fn Outlook.chance_of_scoop(self, pair: Match) -> F64 {
+  @share(world => world.others.any(grid => grid.pins(pair)))
+}
+
+// A wrong claim gives something away too, so this counts the worlds in which it's refuted.
+pub fn Outlook.giveaway(self, pair: Match) -> Giveaway {
+  var matches = 0, credit = 0.0
+  for world in @worlds {
+    news: Clue = if world.reading.has(pair) { :confirmed(pair) } else { :refuted(pair) }
+    public = after(@public, news)
+    informed = world.others.map(grid => after(grid, news))
+    for other in world.unpublished {
+      if other == pair or world.others.any(grid => grid.pins(other)) { continue }
+      if informed.any(grid => grid.pins(other)) {
+        matches += 1
+        credit += credit_given(public, other)
+      }
+    }
+  }
+
+  Giveaway { matches: F64(matches) / F64(world_count), credit: credit / F64(world_count) }
+}
+
+// How many candidates a study would cross out, and the credit that it would put within reach.
+pub data Prospect { crossed_out: F64, credit: F64 }
+
+pub fn Outlook.prospect(self, fragment: FragmentId) -> Prospect {
+  var crossed_out = 0, credit = 0.0
+  for world in @worlds {
+    informed = after(@own, imagined_clue(@exhibits[fragment], world.reading))
+    crossed_out += @own.open_count() - informed.open_count()
+    for pair in world.unpublished {
+      if informed.pins(pair) and not @own.pins(pair) { credit += @credit(pair) }
+    }
+  }
+
+  Prospect { crossed_out: F64(crossed_out) / F64(world_count), credit: credit / F64(world_count) }
+}
