@@ -69,6 +69,18 @@ pub fn Game.view(self, me: Scholar) -> View {
   }
 }
 
+// The matches that this scholar could publish as proven.
+pub fn View.provable(self) -> List<Match> {
+  claim every pair in result { is_forced(@evidence, pair) }
+
+  deduction.forced_matches(@evidence).filter(pair => journal.paper_on(@papers, pair) is none)
+}
+
+pub fn View.unstudied(self) -> List<FragmentId> {
+  all: List<FragmentId> = List.filled_by(stone.fragment_count, id => id)
+  all.filter(fragment => not @studies.has(Study { scholar: @me, fragment }))
+}
+
 // Change the answer, or what's under any crust that I haven't cleaned, and my view is the same.
 pub proof fn views_keep_secrets(a: Game, b: Game, me: Scholar) {
   require a.studies == b.studies, a.papers == b.papers

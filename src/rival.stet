@@ -1,0 +1,64 @@
+// How a computer scholar chooses a move.
+import random { Rng }
+import ./game { Move, Study, View }
+import ./journal { Verdict }
+import ./outlook { Outlook }
+import ./signs { Match }
+import ./stone { FragmentId }
+
+// `caution` is what a point that's handed to others costs, against one of the scholar's own.
+// `least_chance` is how likely an unproven match has to be for them to risk it, if they ever do.
+pub data Temper { caution: F64, least_chance: F64? }
+
+pub const guarded = Temper { caution: 0.8, least_chance: none }
+pub const bold = Temper { caution: 0.25, least_chance: 0.45 }
+
+// `giveaway` is how many matches a claim is expected to unlock for the others.
+pub data Decision { move: Move, giveaway: F64 = 0.0, is_holding_back: Bool = false }
+
+data Option { decision: Decision, value: F64 }
+
+// There has to be a move left to make, as there is in any game that isn't over.
+pub fn decide(view: View, temper: Temper, edit rng: Rng) -> Decision {
+  outlook = Outlook(view, edit rng)
+  proven = view.provable()
+  var options = proven.map(pair => claim_option(outlook, temper, pair, 1.0))
+  if temper.least_chance is some(least) {
+    for pair in outlook.hunches() {
+      chance = outlook.chance_of(pair)
+      if chance >= least and not proven.has(pair) {
+        options.push(claim_option(outlook, temper, pair, chance))
+      }
+    }
+  }
+
+  has_discovery = proven.any(pair => outlook.credit(pair) == F64(Verdict.discovery.credit))
+  for fragment in view.unstudied() {
+    decision = Decision { move: :study(fragment), is_holding_back: has_discovery }
+    options.push(Option { decision, value: study_value(outlook, fragment) })
+  }
+
+  rng.shuffle(edit options)  // This breaks ties.
+
+  // The fragments force every match, so whoever has studied them all has something to publish.
+  best = options.max_by(option => option.value) else panic("there's no move left")
+  best.decision
+}
+
+fn claim_option(outlook: Outlook, temper: Temper, pair: Match, chance: F64) -> Option {
+  gain = chance * outlook.credit(pair) + (1.0 - chance) * F64(Verdict.wrong.credit)
+  urgency = 1.0 + outlook.chance_of_scoop(pair) / 2.0
+  giveaway = outlook.giveaway(pair)
+  Option {
+    decision: Decision { move: :publish(pair), giveaway: giveaway.matches },
+    value: gain * urgency - temper.caution * giveaway.credit,
+  }
+}
+
+// A study earns nothing until later turns publish what it found, one match at a time. So its value
+// levels off below a discovery's.
+fn study_value(outlook: Outlook, fragment: FragmentId) -> F64 {
+  prospect = outlook.prospect(fragment)
+  promise = prospect.credit + prospect.crossed_out / 10.0
+  2.0 * promise / (promise + 4.0)
+}
