@@ -3,7 +3,7 @@
 ## Open questions
 SPEC.md is a brief, so these were decided here. The owner may want another answer.
 
-- **Can a match be claimed when the journal already implies it?** Yes, since the first correct claim earns credit. But it's a *footnote*, worth less than a *discovery*.
+- **Can a match be claimed when the journal already implies it?** Yes, since the first correct claim earns credit. But it's a *footnote*, worth the least.
 - **What does a wrong claim cost?** Points and the turn, and everyone learns that the two signs differ. Otherwise guessing would beat deducing.
 - **May a rival publish what it can't prove?** Yes, but it calls that a conjecture.
 - **When does the game end?** When the journal alone forces every match. Footnotes that nobody has claimed by then earn nothing.

@@ -138,5 +138,6 @@ pub fn Game.play(edit self, move: Move) {
 
 fn Game.judge(self, pair: Match) -> Verdict {
   if not @stone.truth.has(pair) { return :wrong }
-  if deduction.forces(journal.public_evidence(@papers), pair) { :footnote } else { :discovery }
+  public = journal.public_evidence(@papers)
+  Verdict.of_correct(pair, @stone.truth, other => deduction.forces(public, other))
 }

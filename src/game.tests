@@ -11,18 +11,25 @@ fn false_match(game: Game) -> Match {
 
 fn scores(game: Game) -> List<Int> { Scholar.all.map(who => journal.score(game.papers, who)) }
 
-test "two links of a word are discoveries, and the third is a footnote" {
+test "a word's matches are a link, a breakthrough and a footnote, in any order" {
   var game = new_game(1)
-  for index in 0..3 { game.play(:publish(true_match(game, 0, index))) }
-  expect scores(game) == [3, 3, 1]
+  order = each([0, 1, 2], [0, 2, 1], [1, 0, 2], [1, 2, 0], [2, 0, 1], [2, 1, 0])
+  for index in order { game.play(:publish(true_match(game, 0, index))) }
+  expect scores(game) == [2, 5, 1]
   expect game.papers.map(paper => paper.is_proven) == [false, false, true]
+}
+
+test "a match of another word is no breakthrough" {
+  var game = new_game(1)
+  for word in 0..3 { game.play(:publish(true_match(game, word, word))) }
+  expect scores(game) == [2, 2, 2]
 }
 
 test "a wrong claim costs credit, and tells everyone" {
   var game = new_game(1)
   wrong = false_match(game)
   game.play(:publish(wrong))
-  expect scores(game) == [-2, 0, 0]
+  expect scores(game) == [-3, 0, 0]
   expect game.evidence(:quill) == [Clue.refuted(wrong)]
 }
 

@@ -1,5 +1,6 @@
 // The scholars, and the public record of what they've claimed.
 import ./clues { Clue }
+import ./reading { Reading }
 import ./signs { Match }
 
 pub table Scholar | title: Str {
@@ -8,16 +9,25 @@ pub table Scholar | title: Str {
   quill           | "Prof. Quill"
 }
 
+// A word has three matches. The second one published ties all three scripts together and is worth
+// the most, so it's risky to publish the first.
 pub table Verdict | credit: Int {
-  discovery       | 3  // The claim is right, and the journal didn't yet force it.
-  footnote        | 1  // It's right, but anyone could have worked it out from the journal.
-  wrong           | -2
+  link            | 2
+  breakthrough    | 5  // The journal already forced another of the word's matches.
+  footnote        | 1  // The journal already forced this match.
+  wrong           | -3
 }
 
 // A paper is proven if its author's evidence forced it, and otherwise it's a conjecture.
 pub data Paper { author: Scholar, pair: Match, verdict: Verdict, is_proven: Bool }
 
 pub fn Scholar.next(self) -> Scholar { Scholar.all[(Int(self) + 1) % Scholar.all.size] }
+
+// Judges a correct claim. `is_known` says whether the journal already forces a match.
+pub fn Verdict.of_correct(pair: Match, reading: Reading, is_known: fn(Match) -> Bool) -> Verdict {
+  if is_known(pair) { return :footnote }
+  if reading.matches_for(reading.word(pair.first)).any(is_known) { :breakthrough } else { :link }
+}
 
 pub fn Paper.clue(self) -> Clue {
   if @verdict == :wrong { :refuted(@pair) } else { :confirmed(@pair) }

@@ -9,7 +9,7 @@ import ./game { View }
 import ./grid { Grid }
 import ./journal { Scholar, Verdict }
 import ./reading { Reading }
-import ./signs { Match }
+import ./signs { Match, word_count }
 import ./stone { Exhibit, FragmentId }
 
 const world_count = 24
@@ -19,7 +19,8 @@ type World { reading: Reading, unpublished: List<Match>, others: List<Grid> }
 
 pub type Outlook { exhibits: List<Exhibit>, public: Grid, own: Grid, worlds: List<World> }
 
-// What a claim would newly let the other scholars prove, on average, and what that's worth.
+// How many matches a claim would newly let the other scholars prove, on average, and how much more
+// credit would be within their reach.
 pub data Giveaway { matches: F64, credit: F64 }
 
 pub fn Outlook.new(view: View, edit rng: Rng) -> Outlook {
@@ -63,58 +64,69 @@ fn after(take grid: Grid, clue: Clue) -> Grid {
   grid
 }
 
-fn credit_given(public: Grid, pair: Match) -> F64 {
-  F64(if public.pins(pair) { Verdict.footnote.credit } else { Verdict.discovery.credit })
+// What a claim would earn in this world, if the journal had shown what's in `public`.
+fn World.credit(self, public: Grid, pair: Match) -> Int {
+  if not @reading.has(pair) { return Verdict.wrong.credit }
+  Verdict.of_correct(pair, @reading, other => public.pins(other)).credit
 }
 
-fn Outlook.share(self, holds: fn(World) -> Bool) -> F64 {
-  F64(@worlds.count(holds)) / F64(world_count)
+// The most that another scholar could earn with one of a word's matches. They aren't added up,
+// since a word has only one breakthrough.
+fn World.best_offer(self, public: Grid, others: [Grid], pairs: [Match]) -> Int {
+  pairs.filter(pair => can_prove(others, pair)).map(pair => @credit(public, pair)).max() else 0
 }
 
-// What a correct claim would earn now.
-pub fn Outlook.credit(self, pair: Match) -> F64 { credit_given(@public, pair) }
+fn can_prove(scholars: [Grid], pair: Match) -> Bool { scholars.any(grid => grid.pins(pair)) }
+
+fn average(total: Int) -> F64 { F64(total) / F64(world_count) }
+
+// What a claim can be expected to earn now.
+pub fn Outlook.credit(self, pair: Match) -> F64 {
+  average(@worlds.sum(world => world.credit(@public, pair)))
+}
 
 // The unpublished matches of one possible reading. A likely match is likely to be among them.
 pub fn Outlook.hunches(self) -> List<Match> { @worlds[0].unpublished }
 
-pub fn Outlook.chance_of(self, pair: Match) -> F64 { @share(world => world.reading.has(pair)) }
+pub fn Outlook.chance_of(self, pair: Match) -> F64 {
+  average(@worlds.count(world => world.reading.has(pair)))
+}
 
 // The chance that someone else can already prove it, and so may publish first.
 pub fn Outlook.chance_of_scoop(self, pair: Match) -> F64 {
-  @share(world => world.others.any(grid => grid.pins(pair)))
+  average(@worlds.count(world => can_prove(world.others, pair)))
 }
 
 // A wrong claim gives something away too, so this counts the worlds in which it's refuted.
 pub fn Outlook.giveaway(self, pair: Match) -> Giveaway {
-  var matches = 0, credit = 0.0
+  var matches = 0, credit = 0
   for world in @worlds {
     news: Clue = if world.reading.has(pair) { :confirmed(pair) } else { :refuted(pair) }
     public = after(@public, news)
     informed = world.others.map(grid => after(grid, news))
-    for other in world.unpublished {
-      if other == pair or world.others.any(grid => grid.pins(other)) { continue }
-      if informed.any(grid => grid.pins(other)) {
-        matches += 1
-        credit += credit_given(public, other)
-      }
+    for word in 0..word_count {
+      at_stake = world.reading.matches_for(word).filter(m => m != pair and world.unpublished.has(m))
+      matches += at_stake.count(m => can_prove(informed, m) and not can_prove(world.others, m))
+      credit += world.best_offer(public, informed, at_stake)
+        - world.best_offer(@public, world.others, at_stake)
     }
   }
 
-  Giveaway { matches: F64(matches) / F64(world_count), credit: credit / F64(world_count) }
+  Giveaway { matches: average(matches), credit: average(credit) }
 }
 
 // How many candidates a study would cross out, and the credit that it would put within reach.
 pub data Prospect { crossed_out: F64, credit: F64 }
 
 pub fn Outlook.prospect(self, fragment: FragmentId) -> Prospect {
-  var crossed_out = 0, credit = 0.0
+  var crossed_out = 0, credit = 0
   for world in @worlds {
     informed = after(@own, imagined_clue(@exhibits[fragment], world.reading))
     crossed_out += @own.open_count() - informed.open_count()
     for pair in world.unpublished {
-      if informed.pins(pair) and not @own.pins(pair) { credit += @credit(pair) }
+      if informed.pins(pair) and not @own.pins(pair) { credit += world.credit(@public, pair) }
     }
   }
 
-  Prospect { crossed_out: F64(crossed_out) / F64(world_count), credit: credit / F64(world_count) }
+  Prospect { crossed_out: average(crossed_out), credit: average(credit) }
 }

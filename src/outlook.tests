@@ -30,21 +30,26 @@ test "a claim gives nothing away to scholars who know nothing" {
 
 test "a claim gives away the other half of a fragment that someone else holds" {
   estimates = outlook(orlo_view([2]))
-  expect estimates.giveaway(pair("ba", "==")) == Giveaway { matches: 1.0, credit: 3.0 }
+  expect estimates.giveaway(pair("ba", "==")) == Giveaway { matches: 1.0, credit: 2.0 }
   expect estimates.giveaway(pair("ke", "<>")).matches == 0.0
 }
 
 test "a word's second link gives away its third, as a footnote" {
   var view = orlo_view([])
-  view.papers.push(Paper {
-    author: :you,
-    pair: pair("##", "OK"),
-    verdict: :discovery,
-    is_proven: false,
-  })
+  view.papers.push(Paper { author: :you, pair: pair("##", "OK"), verdict: :link, is_proven: false })
 
   view.evidence.push(view.papers[0].clue())
   expect outlook(view).giveaway(pair("do", "##")) == Giveaway { matches: 1.0, credit: 1.0 }
+}
+
+test "a word's first link hands a breakthrough to whoever holds another" {
+  var view = orlo_view([3, 4])
+  for face in ["## ::", "## >>"] {
+    view.exhibits.push(Exhibit { face: line(face), crusted_script: 2 })
+  }
+
+  // Your match from ## to Tower goes from a link to a breakthrough.
+  expect outlook(view).giveaway(pair("do", "##")) == Giveaway { matches: 1.0, credit: 3.0 }
 }
 
 test "someone with the same fragments may publish first" {
@@ -52,9 +57,9 @@ test "someone with the same fragments may publish first" {
   expect outlook(orlo_view([0, 1])).chance_of_scoop(pair("do", "##")) == 1.0
 }
 
-test "a fragment with one unknown sign promises a discovery, and a known one nothing" {
+test "a fragment with one unknown sign promises a link, and a known one nothing" {
   estimates = outlook(orlo_view([]))
-  expect estimates.prospect(2).credit == 3.0
+  expect estimates.prospect(2).credit == 2.0
   expect estimates.prospect(0) == Prospect { crossed_out: 0.0, credit: 0.0 }
 }
 

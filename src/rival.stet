@@ -22,19 +22,18 @@ data Option { decision: Decision, value: F64 }
 pub fn decide(view: View, temper: Temper, edit rng: Rng) -> Decision {
   outlook = Outlook(view, edit rng)
   proven = view.provable()
-  var options = proven.map(pair => claim_option(outlook, temper, pair, 1.0))
+  var options = proven.map(pair => claim_option(outlook, temper, pair))
   if temper.least_chance is some(least) {
     for pair in outlook.hunches() {
-      chance = outlook.chance_of(pair)
-      if chance >= least and not proven.has(pair) {
-        options.push(claim_option(outlook, temper, pair, chance))
+      if outlook.chance_of(pair) >= least and not proven.has(pair) {
+        options.push(claim_option(outlook, temper, pair))
       }
     }
   }
 
-  has_discovery = proven.any(pair => outlook.credit(pair) == F64(Verdict.discovery.credit))
+  has_news = proven.any(pair => outlook.credit(pair) > F64(Verdict.footnote.credit))
   for fragment in view.unstudied() {
-    decision = Decision { move: :study(fragment), is_holding_back: has_discovery }
+    decision = Decision { move: :study(fragment), is_holding_back: has_news }
     options.push(Option { decision, value: study_value(outlook, fragment) })
   }
 
@@ -45,18 +44,17 @@ pub fn decide(view: View, temper: Temper, edit rng: Rng) -> Decision {
   best.decision
 }
 
-fn claim_option(outlook: Outlook, temper: Temper, pair: Match, chance: F64) -> Option {
-  gain = chance * outlook.credit(pair) + (1.0 - chance) * F64(Verdict.wrong.credit)
+fn claim_option(outlook: Outlook, temper: Temper, pair: Match) -> Option {
   urgency = 1.0 + outlook.chance_of_scoop(pair) / 2.0
   giveaway = outlook.giveaway(pair)
   Option {
     decision: Decision { move: :publish(pair), giveaway: giveaway.matches },
-    value: gain * urgency - temper.caution * giveaway.credit,
+    value: outlook.credit(pair) * urgency - temper.caution * giveaway.credit,
   }
 }
 
 // A study earns nothing until later turns publish what it found, one match at a time. So its value
-// levels off below a discovery's.
+// levels off at a link's.
 fn study_value(outlook: Outlook, fragment: FragmentId) -> F64 {
   prospect = outlook.prospect(fragment)
   promise = prospect.credit + prospect.crossed_out / 10.0
