@@ -1,5 +1,5 @@
 // The rules of the race. Every scholar's move, human or not, goes through Game.play.
-import ./clues { Clue, fits, is_forced }
+import ./clues { Clue, Line, fits, is_forced }
 import ./deduction
 import ./journal { Paper, Scholar, Verdict }
 import ./signs { Match }
@@ -16,6 +16,7 @@ pub data Study { scholar: Scholar, fragment: FragmentId }
 pub data View {
   me: Scholar,
   exhibits: List<Exhibit>,
+  cleaned: List<Line?> = [],  // What's under each fragment's crust, if they've studied it.
   studies: List<Study>,
   papers: List<Paper>,
   evidence: List<Clue>,
@@ -59,10 +60,15 @@ pub fn Game.evidence(self, scholar: Scholar) -> List<Clue> {
   journal.public_evidence(@papers) + own.map(study => @stone.clue(study.fragment))
 }
 
+fn Game.cleaned_line(self, scholar: Scholar, id: FragmentId) -> Line? {
+  if @has_studied(scholar, id) { @stone.fragments[id].crusted } else { none }
+}
+
 pub fn Game.view(self, me: Scholar) -> View {
   View {
     me,
     exhibits: @stone.exhibits(),
+    cleaned: List.filled_by(stone.fragment_count, id => @cleaned_line(me, id)),
     studies: @studies,
     papers: @papers,
     evidence: @evidence(me),

@@ -1,0 +1,59 @@
+import ./signs { Match }
+import ./stone { FragmentId }
+
+fn after(lines: [Str]) -> Session {
+  var session = Session(1)
+  for line in lines { _ = session.respond(line) }
+  session
+}
+
+test "a round shows your find, and only which fragments the rivals took" {
+  var session = Session(1)
+  expect session.respond("study 1") == """
+    You study fragment 1:  li ra  has the same words as  <> ##
+    Dr. Orlo studies fragment 10.
+    Prof. Quill studies fragment 12.
+
+    -- Round 2: You 0, Dr. Orlo 0, Prof. Quill 0 --
+    You can't prove anything new yet. Your move?
+    """
+
+  listing = session.respond("fragments").lines().map(line => line.words().list().join(" "))
+  expect listing[1] == "1 li ra <> ## You"
+  expect listing[10] == "10 AX EZ UL (River) Dr. Orlo"
+}
+
+test "a rival's paper comes with an estimate, and says what it unlocks for you" {
+  var session = after(["study 1", "study 2"])
+  expect session.respond("study 3").contains("""
+    Prof. Quill publishes that mu means AX, and calls it proven.
+      "By my estimate this gives away 1 match. So be it."
+      A new link: +2.
+      That unlocks 1 match for you!
+    """)
+}
+
+test "looking things up, a mistake or a refused move doesn't use the turn" {
+  var session = after(["study 1", "study 2", "study 3"])
+  var untouched = copy session
+  _ = session.respond(each("", "help", "fragments", "journal", "dig", "study 1", "publish AX mu"))
+  expect session.game == untouched.game
+  expect session.respond("study 4") == untouched.respond("study 4")
+}
+
+type Attempt = study(FragmentId) | publish(Match)
+
+test "after any moves, it's your turn or the game has ended" (seed: Int, attempts: List<Attempt>) {
+  set_time_limit(120s)
+  var session = Session(seed)
+  for attempt in attempts {
+    _ = session.respond(match attempt {
+      :study(id) => "study {id + 1}"
+      :publish(pair) => "publish {pair}"
+    })
+
+    expect session.is_finished == session.game.is_over()
+    if session.is_finished { return }
+    expect session.game.turn == :you
+  }
+}
