@@ -42,3 +42,9 @@ pub fn paper_on(papers: [Paper], pair: Match) -> Paper? {
 pub fn score(papers: [Paper], scholar: Scholar) -> Int {
   papers.sum(paper => if paper.author == scholar { paper.verdict.credit } else { 0 })
 }
+
+pub fn leaders(papers: [Paper]) -> List<Scholar> {
+  Scholar.all.filter(
+    scholar => Scholar.all.all(other => score(papers, scholar) >= score(papers, other))
+  )
+}

@@ -2,12 +2,19 @@
 import random { Rng }
 import ./command
 import ./game { Game, Move, Refusal }
+import ./glossary
 import ./journal { Paper, Scholar }
 import ./pages
 import ./rival { Decision, Temper }
+import ./signs { Match }
 import ./stone { Stone }
 
-pub type Session { game: Game, rng: Rng, pub readonly is_finished: Bool = false }
+pub type Session {
+  game: Game,
+  rng: Rng,
+  unlocked: Map<Match, Int> = Map(),  // What each paper gave away. It's secret until the glossary.
+  pub readonly is_finished: Bool = false,
+}
 
 table temper_of(scholar: Scholar) -> Temper? {
   :you   => none
@@ -40,11 +47,11 @@ pub fn Session.respond(edit self, line: Str) -> Text {
 
 pub fn Session.finish(edit self) -> Text {
   @is_finished = true
-  "Final credit: {pages.scores(@game.papers)}."
+  glossary.page(@game, @unlocked)
 }
 
 fn Session.play_round(edit self, move: Move) -> Text {
-  @game.play(move) catch refusal { return explain(refusal) }
+  @play(move) catch refusal { return explain(refusal) }
   var lines = @own_report(move)
   while not @game.is_over() {
     temper = temper_of(@game.turn) else break
@@ -54,6 +61,20 @@ fn Session.play_round(edit self, move: Move) -> Text {
   lines.push("")
   lines.push(if @game.is_over() { @finish() } else { pages.prompt(@game.view(:you)) })
   lines.join("\n")
+}
+
+// Makes a move, and notes what it gave away.
+fn Session.play(edit self, move: Move) {
+  before = @game
+  @game.play(move)
+  :publish(pair) = move else return
+  others = Scholar.all.filter(scholar => scholar != before.turn)
+  @unlocked[pair] = Set.of(others.flat_map(scholar => newly_provable(before, @game, scholar))).size
+}
+
+fn newly_provable(before: Game, after: Game, scholar: Scholar) -> List<Match> {
+  known = before.view(scholar).provable()
+  after.view(scholar).provable().filter(pair => not known.has(pair))
 }
 
 fn explain(refusal: Refusal) -> Text {
@@ -82,9 +103,9 @@ fn Session.own_report(self, move: Move) -> List<Text> {
 
 fn Session.play_rival(edit self, temper: Temper) -> List<Text> {
   name = @game.turn.title
-  could_prove = @game.view(:you).provable()
+  before = @game
   decision = rival.decide(@game.view(@game.turn), temper, edit @rng)
-  @game.play(decision.move) catch _ { panic("a rival chose a move that isn't allowed") }
+  @play(decision.move) catch _ { panic("a rival chose a move that isn't allowed") }
   if decision.move is :study(id) {
     aside = if decision.is_holding_back { " slips a finished paper into a drawer, and" } else { "" }
     return ["{name}{aside} studies fragment {id + 1}."]
@@ -98,7 +119,7 @@ fn Session.play_rival(edit self, temper: Temper) -> List<Text> {
     @outcome(paper),
   ]
 
-  unlocked = @game.view(:you).provable().count(pair => not could_prove.has(pair))
+  unlocked = newly_provable(before, @game, :you).size
   if unlocked > 0 {
     lines.push("  That unlocks {unlocked.with_noun("match", "matches")} for you!")
   }

@@ -1,7 +1,6 @@
-import ./signs { Match }
 import ./stone { FragmentId }
 
-fn after(lines: [Str]) -> Session {
+fn session_after(lines: [Str]) -> Session {
   var session = Session(1)
   for line in lines { _ = session.respond(line) }
   session
@@ -24,7 +23,7 @@ test "a round shows your find, and only which fragments the rivals took" {
 }
 
 test "a rival's paper comes with an estimate, and says what it unlocks for you" {
-  var session = after(["study 1", "study 2"])
+  var session = session_after(["study 1", "study 2"])
   expect session.respond("study 3").contains("""
     Prof. Quill publishes that mu means AX, and calls it proven.
       "By my estimate this gives away 1 match. So be it."
@@ -34,11 +33,28 @@ test "a rival's paper comes with an estimate, and says what it unlocks for you" 
 }
 
 test "looking things up, a mistake or a refused move doesn't use the turn" {
-  var session = after(["study 1", "study 2", "study 3"])
+  var session = session_after(["study 1", "study 2", "study 3"])
   var untouched = copy session
   _ = session.respond(each("", "help", "fragments", "journal", "dig", "study 1", "publish AX mu"))
   expect session.game == untouched.game
   expect session.respond("study 4") == untouched.respond("study 4")
+}
+
+test "a player who publishes only what's proven reaches the glossary" (seed: Int) {
+  set_time_limit(120s)
+  var session = Session(seed), reply = ""
+  while not session.is_finished {
+    view = session.game.view(:you)
+    reply = session.respond(match view.provable().first() {
+      some(pair) => "publish {pair}"
+      none => "study {view.unstudied()[0] + 1}"
+    })
+  }
+
+  expect session.game.is_over() and reply.contains("THE GLOSSARY")
+  for paper in session.game.papers {
+    expect reply.lines().any(line => line.contains("{paper.pair}  {paper.author.title}"))
+  }
 }
 
 type Attempt = study(FragmentId) | publish(Match)

@@ -1,0 +1,53 @@
+// The page that ends a game. It's the only one that shows the answer.
+import ./game { Game }
+import ./journal { Paper, Scholar }
+import ./pages
+import ./reading { Word }
+import ./signs { Match, word_count }
+
+// `unlocked` says how many matches each paper newly let the other scholars prove.
+pub fn page(game: Game, unlocked: Map<Match, Int>) -> Text {
+  var rows: List<List<Text>> = [["Word", "Match", "Claimed by", "As", "Credit", "Unlocked"]]
+  for word in 0..word_count { rows.append(entry(game, word, unlocked)) }
+  for at, paper in game.papers.filter(paper => paper.verdict == :wrong) {
+    rows.push(row(if at == 0 { "(errata)" } else { "" }, paper, unlocked))
+  }
+
+  """
+    THE GLOSSARY
+    {pages.columns(rows)}
+
+    THE STONE READS
+    {game.stone.text.verses.map(verse => "  {verse.translation}").join("\n")}
+
+    Final credit: {pages.scores(game.papers)}.
+    {if game.is_over() { verdict(game.papers) } else { "You left early, so nobody wins." }}
+    """
+}
+
+// A word's matches, in the order that they were published.
+fn entry(game: Game, word: Word, unlocked: Map<Match, Int>) -> List<List<Text>> {
+  matches = game.stone.truth.matches_for(word)
+  var rows =
+    game.papers.filter(paper => matches.has(paper.pair)).map(paper => row("", paper, unlocked))
+  for pair in matches {
+    if journal.paper_on(game.papers, pair) is none { rows.push(["", "{pair}", "nobody"]) }
+  }
+
+  rows[0][0] = game.stone.text.nouns[word]
+  rows
+}
+
+fn row(heading: Text, paper: Paper, unlocked: Map<Match, Int>) -> List<Text> {
+  var cells = [heading] + pages.paper_row(paper)
+  if unlocked.get(paper.pair) is some(count) and count > 0 { cells.push("{count}") }
+  cells
+}
+
+fn verdict(papers: [Paper]) -> Text {
+  match journal.leaders(papers) {
+    [:you] => "You win. History will say that you were first to read the stone."
+    [winner] => "{winner.title} wins, and will be remembered as the first to read the stone."
+    leaders => "{leaders.map(scholar => scholar.title).join(" and ")} share the honor."
+  }
+}
