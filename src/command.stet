@@ -3,7 +3,7 @@ import ./game { Move }
 import ./signs { Match, Sign }
 import ./stone { FragmentId, fragment_count }
 
-pub type Command = play(Move) | fragments | journal | help | quit
+pub type Command = play(Move) | fragments | notes | journal | hint | help | quit
 
 pub table Mistake | message: Text {
   unknown_command | "I don't know that command. Type help for the list."
@@ -23,7 +23,9 @@ pub fn parse(line: Str) -> Command {
     ["study" | "s", ..] => :play(:study(parse_fragment(words[1..])))
     ["publish" | "p", ..] => :play(:publish(parse_match(words[1..])))
     ["fragments" | "f"] => :fragments
+    ["notes" | "n"] => :notes
     ["journal" | "j"] => :journal
+    ["hint"] => :hint
     ["help" | "?"] => :help
     ["quit"] => :quit
     else => fail Mistake.unknown_command

@@ -28,7 +28,9 @@ pub fn help() -> Text {
       publish ba ##    claim that two signs mean the same
     These are free:
       fragments        the pieces, and who has studied them
+      notes            grids of what each sign may still mean
       journal          what has been published
+      hint             what you can prove, and what it might give away
       help, quit
 
     Only the first correct claim of a match earns credit:

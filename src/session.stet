@@ -4,6 +4,7 @@ import ./command
 import ./game { Game, Move, Refusal }
 import ./glossary
 import ./journal { Paper, Scholar }
+import ./notebook
 import ./pages
 import ./rival { Decision, Temper }
 import ./signs { Match }
@@ -39,7 +40,9 @@ pub fn Session.respond(edit self, line: Str) -> Text {
   match typed {
     :play(move) => @play_round(move)
     :fragments => pages.fragments(view)
+    :notes => notebook.notes(view)
     :journal => pages.papers(view)
+    :hint => notebook.hint(view)
     :help => pages.help()
     :quit => @finish()
   }

@@ -35,7 +35,9 @@ test "a rival's paper comes with an estimate, and says what it unlocks for you" 
 test "looking things up, a mistake or a refused move doesn't use the turn" {
   var session = session_after(["study 1", "study 2", "study 3"])
   var untouched = copy session
-  _ = session.respond(each("", "help", "fragments", "journal", "dig", "study 1", "publish AX mu"))
+  _ = session.respond(
+    each("", "help", "fragments", "notes", "hint", "journal", "dig", "study 1", "publish AX mu")
+  )
   expect session.game == untouched.game
   expect session.respond("study 4") == untouched.respond("study 4")
 }
