@@ -1,0 +1,67 @@
+#!/usr/bin/env python3
+"""Plays whole games against the built program, $PROGRAM, answering each prompt as it comes."""
+import itertools
+import os
+import re
+import signal
+import subprocess
+
+PROGRAM = os.environ["PROGRAM"]
+SCRIPTS = ["ba do ke li mu ra so".split(), r"<> ## /\ == >> |+ ::".split(), "AX EZ IV OK UL YR ET".split()]
+signal.alarm(120)  # A reply that's stuck in a buffer would otherwise hang the test.
+
+
+def play_by_hints(seed):
+    game = subprocess.Popen([PROGRAM, "--seed", str(seed)], stdin=subprocess.PIPE, stdout=subprocess.PIPE, text=True)
+    lines = []
+
+    def read():
+        lines.append(game.stdout.readline())
+        return lines[-1]
+
+    def send(command):
+        print(command, file=game.stdin, flush=True)
+
+    while line := read():
+        if not line.endswith("Your move?\n"):
+            continue
+        send("hint")
+        if fragment := re.search(r"Fragment (\d+)", read()):
+            send("study " + fragment[1])
+        else:
+            send("publish " + " ".join(read().split()[:3]))
+    assert game.wait() == 0
+    return "".join(lines)
+
+
+def play_by_guessing(seed):
+    """Claims every possible match in turn, which makes for a long game."""
+    pairs = [pair for a, b in itertools.combinations(SCRIPTS, 2) for pair in itertools.product(a, b)]
+    commands = "".join(f"publish {a} {b}\n" for a, b in pairs)
+    return subprocess.run([PROGRAM, "--seed", str(seed)], input=commands, capture_output=True, text=True, check=True).stdout
+
+
+def check(transcript):
+    """The glossary has to agree with what was announced, and add up to the final credit."""
+    play, glossary = transcript.split("THE GLOSSARY")
+    assert re.search(r"You win|wins, and|share the honor", glossary), glossary
+    announced = re.findall(r"^(.+) publish(?:es)? that (.. means ..), (.+)\.$", play, re.M)
+    rows = re.findall(r"(.. means ..)  (You|Dr\. Orlo|Prof\. Quill) +(proven|conjecture) +([+-]\d)", glossary)
+    assert len({row[0] for row in rows}) == len(rows)
+    assert sorted(row[:3] for row in rows) == sorted(
+        (match, name, "conjecture" if basis == "as a conjecture" else "proven") for name, match, basis in announced
+    )
+    assert all(int(credit) > 0 for _, _, basis, credit in rows if basis == "proven")
+    totals = [f"{name} {sum(int(row[3]) for row in rows if row[1] == name)}" for name in ["You", "Dr. Orlo", "Prof. Quill"]]
+    assert f"Final credit: {', '.join(totals)}." in glossary
+    assert max(len(line) for line in transcript.splitlines()) <= 80
+    return transcript
+
+
+transcripts = [check(play(seed)) for seed in range(12) for play in (play_by_hints, play_by_guessing)]
+assert any(re.search(r"Quill publishes .* as a conjecture", text) for text in transcripts)
+assert any("into a drawer" in text for text in transcripts)
+
+# Bytes that aren't text, and a line of 10 MB, are just mistakes.
+junk = subprocess.run([PROGRAM], input=b"\xff\x00\x1b\n" + b"x " * 5_000_000, capture_output=True, check=True)
+assert junk.stdout.count(b"I don't know that command") == 2
