@@ -103,6 +103,8 @@ pub fn Outlook.giveaway(self, pair: Match) -> Giveaway {
   for world in @worlds {
     news: Clue = if world.reading.has(pair) { :confirmed(pair) } else { :refuted(pair) }
     public = after(@public, news)
+    if public.open_count() == 3 * word_count { continue }  // The game would end, so nobody gains.
+
     informed = world.others.map(grid => after(grid, news))
     for word in 0..word_count {
       at_stake = world.reading.matches_for(word).filter(m => m != pair and world.unpublished.has(m))

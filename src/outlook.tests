@@ -68,3 +68,16 @@ test "a proven match is certain, and an open one isn't" {
   expect estimates.chance_of(pair("do", "##")) == 1.0
   expect 0.0 < estimates.chance_of(pair("li", "::")) < 0.5
 }
+
+test "the claim that ends the game gives nothing away" {
+  var game = helpers.new_game(1)
+  for word in 0..5 {
+    for claimed in game.stone.truth.matches_for(word)[..2] { game.play(:publish(claimed)) }
+  }
+
+  last_word = game.stone.truth.matches_for(5)
+  game.play(:publish(last_word[0]))
+  var view = game.view(:orlo)
+  view.evidence.push(:confirmed(last_word[1]))
+  expect outlook(view).giveaway(last_word[1]) == Giveaway { matches: 0.0, credit: 0.0 }
+}

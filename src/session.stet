@@ -61,8 +61,12 @@ fn Session.play_round(edit self, move: Move) -> Text {
     lines.append(@play_rival(temper))
   }
 
-  lines.push("")
-  lines.push(if @game.is_over() { @finish() } else { pages.prompt(@game.view(:you)) })
+  if @game.is_over() {
+    lines.push("\nWith that, the journal settles every sign.\n\n{@finish()}")
+  } else {
+    lines.push("\n{pages.prompt(@game.view(:you))}")
+  }
+
   lines.join("\n")
 }
 
@@ -76,6 +80,8 @@ fn Session.play(edit self, move: Move) {
 }
 
 fn newly_provable(before: Game, after: Game, scholar: Scholar) -> List<Match> {
+  if after.is_over() { return [] }  // It's too late to publish them.
+
   known = before.view(scholar).provable()
   after.view(scholar).provable().filter(pair => not known.has(pair))
 }
