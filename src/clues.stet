@@ -1,5 +1,4 @@
 // What a scholar can know, and what it means for a reading to agree with it.
-import arrays
 import ./reading { Reading }
 import ./signs { Match, Script, Sign, signs_of, word_count }
 
@@ -21,9 +20,10 @@ pub Line is Shown {
 pub fn Line.translated(self, reading: Reading, script: Script) -> Line {
   claim result.script == script and have_same_words(reading, self, result)
 
-  has: [Bool; word_count] = arrays.filled_by(place => {
-    @has[reading.counterpart(Sign { script, place }, @script).place]
-  })
+  var has = [false; word_count]
+  for place in 0..word_count {
+    has[place] = @has[reading.counterpart(Sign { script, place }, @script).place]
+  }
 
   Line { script, has }
 }
