@@ -15,3 +15,13 @@ SPEC.md is a brief, so these were decided here. The owner may want another answe
 4. A rival calls a match proven only when its own evidence forces it, so a proven match is never wrong.
 5. Nobody sees what I studied in private, and no rival peeks at the answer.
 6. Every stone can be read without guessing, and every game comes to an end.
+
+## Other rules
+- You move first, then Dr. Orlo, then Prof. Quill. Nobody may pass.
+- Any scholar may study any fragment, once. Everyone sees which one they took.
+- A mistyped command, a repeated study, or a claim that's already in the journal (right or wrong) costs nothing, and keeps the turn.
+- Your own claims are marked proven or conjecture by the same test as the rivals'. The mark doesn't change the credit.
+- Each prompt says how many unpublished matches you could prove, but not which. Hints are free, and don't change what the rivals do.
+- You're told when a rival holds back a match that's worth more than a footnote, and what they estimated when they publish. What your own papers unlocked is secret until the glossary.
+- Scholars who tie for the most credit share the win.
+- The end of input is the same as `quit`: the glossary is shown, nobody wins, and the exit code is 0.
