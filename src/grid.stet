@@ -1,13 +1,18 @@
 // The grid of a logic puzzle: which signs may still mean the same. Each step is proved to keep
-// every reading that it should.
+// just the readings that it should.
 import ./clues { Clue, Line, agrees, fits }
-import ./reading { Reading }
+import ./reading { Reading, Word }
 import ./signs { Match, Place, Script, Sign, word_count }
 
 // Whether a sign may mean the same as each sign of each script.
 type Row = [[Bool; word_count]; 3]
 
 pub type Grid { rows: [[Row; word_count]; 3] }
+  claim every a: Sign, b: Sign { @is_open(a, b) == @is_open(b, a) }
+  // No sign means another of its own script.
+  claim every a: Sign, b: Sign {
+    if a.script == b.script and @is_open(a, b) { a == b }
+  }
 
 // Whether none of the reading's matches has been crossed out.
 pub spec fn Grid.allows(self, reading: Reading) -> Bool {
@@ -16,17 +21,33 @@ pub spec fn Grid.allows(self, reading: Reading) -> Bool {
   }
 }
 
+// Whether all that the other grid has crossed out is crossed out here too.
+pub spec fn Grid.is_within(self, other: Grid) -> Bool {
+  every a: Sign, b: Sign {
+    if @is_open(a, b) { other.is_open(a, b) }
+  }
+}
+
+// Any two signs of different scripts may mean the same.
+fn Grid.blank() -> Grid {
+  claim every a: Sign, b: Sign { result.is_open(a, b) == (a.script != b.script or a == b) }
+
+  var rows = [[[[true; word_count]; 3]; word_count]; 3]
+  for script in 0..3 {
+    for place in 0..word_count {
+      rows[script][place][script] = [false; word_count]
+      rows[script][place][script][place] = true
+    }
+  }
+
+  Grid { rows }
+}
+
 // Crosses out what each clue rules out by itself, and follows no chain.
 pub fn Grid.of(evidence: [Clue]) -> Grid {
-  claim every reading: Reading {
-    if fits(reading, evidence) { result.allows(reading) }
-  }
+  claim every reading: Reading { result.allows(reading) == fits(reading, evidence) }
 
-  var grid = Grid { rows: [[[[true; word_count]; 3]; word_count]; 3] }
-  for script in 0..3 {
-    for place in 0..word_count { grid.join(Sign { script, place }, Sign { script, place }) }
-  }
-
+  var grid = Grid.blank()
   for clue in evidence { grid.note(clue) }
   grid
 }
@@ -64,20 +85,44 @@ pub fn Grid.only_candidate(self, sign: Sign, script: Script) -> Sign? {
 }
 
 pub fn Grid.note(edit self, clue: Clue) {
+  claim @is_within(old self)
   claim every reading: Reading {
-    if (old self).allows(reading) and agrees(reading, clue) { @allows(reading) }
+    @allows(reading) == ((old self).allows(reading) and agrees(reading, clue))
   }
 
   match clue {
-    :parallel(a, b) => @compare(a, b)
-    :confirmed(pair) => @join(pair.first, pair.second)
+    :parallel(a, b) => {
+      @compare(a, b)
+      prove every reading: Reading {
+        if @allows(reading) { clues.have_same_words(reading, a, b) }
+      } by {
+        prove every word in 0..word_count {
+          a.has[reading.sign(a.script, word).place] == b.has[reading.sign(b.script, word).place]
+        } by {
+          allows_word(self, reading, word, a.script, b.script)
+        }
+      }
+    }
+    :confirmed(pair) => {
+      @join(pair.first, pair.second)
+      prove every reading: Reading {
+        if @allows(reading) { reading.has(pair) }
+      } by {
+        allows_word(self, reading, reading.word(pair.first), pair.first.script, pair.second.script)
+      }
+    }
     :refuted(pair) => @cross_out(pair.first, pair.second)
   }
 }
 
 fn Grid.cross_out(edit self, a: Sign, b: Sign) {
+  claim every x: Sign, y: Sign {
+    @is_open(x, y)
+      == ((old self).is_open(x, y) and not (x == a and y == b) and not (x == b and y == a))
+  }
+
   claim every reading: Reading {
-    if (old self).allows(reading) and reading.word(a) != reading.word(b) { @allows(reading) }
+    @allows(reading) == ((old self).allows(reading) and reading.word(a) != reading.word(b))
   }
 
   @rows[a.script][a.place][b.script][b.place] = false
@@ -86,6 +131,11 @@ fn Grid.cross_out(edit self, a: Sign, b: Sign) {
 
 // If a and b mean the same, neither can mean another sign of its counterpart's script.
 fn Grid.join(edit self, a: Sign, b: Sign) {
+  claim @is_within(old self)
+  claim every other: Sign {
+    if other.script == b.script and @is_open(a, other) { other == b }
+  }
+
   claim every reading: Reading {
     if (old self).allows(reading) and reading.word(a) == reading.word(b) { @allows(reading) }
   }
@@ -98,12 +148,42 @@ fn Grid.join(edit self, a: Sign, b: Sign) {
 
 // A sign that's on one line can't mean a sign that's missing from the other.
 fn Grid.compare(edit self, a: Line, b: Line) {
+  claim @is_within(old self)
+  claim every x: Sign, y: Sign {
+    if x.script == a.script and y.script == b.script and @is_open(x, y) {
+      a.has[x.place] == b.has[y.place]
+    }
+  }
+
   claim every reading: Reading {
     if (old self).allows(reading) and clues.have_same_words(reading, a, b) { @allows(reading) }
   }
 
   for i in 0..word_count {
+    invariant every reading: Reading {
+      if (old self).allows(reading) and clues.have_same_words(reading, a, b) { @allows(reading) }
+    }
+
+    invariant every x: Sign, y: Sign {
+      if x.script == a.script and y.script == b.script and x.place < i and @is_open(x, y) {
+        a.has[x.place] == b.has[y.place]
+      }
+    }
+
     for j in 0..word_count {
+      invariant every reading: Reading {
+        if (old self).allows(reading) and clues.have_same_words(reading, a, b) { @allows(reading) }
+      }
+
+      invariant every x: Sign, y: Sign {
+        if x.script == a.script
+            and y.script == b.script
+            and (x.place < i or (x.place == i and y.place < j))
+            and @is_open(x, y) {
+          a.has[x.place] == b.has[y.place]
+        }
+      }
+
       if a.has[i] != b.has[j] {
         @cross_out(Sign { script: a.script, place: i }, Sign { script: b.script, place: j })
       }
@@ -111,12 +191,22 @@ fn Grid.compare(edit self, a: Line, b: Line) {
   }
 }
 
+proof fn allows_pair(grid: Grid, reading: Reading, a: Sign, b: Sign) {
+  claim if grid.allows(reading) and reading.word(a) == reading.word(b) { grid.is_open(a, b) }
+}
+
+// A grid that allows a reading leaves each word's signs open to each other.
+proof fn allows_word(grid: Grid, reading: Reading, word: Word, a: Script, b: Script) {
+  claim if grid.allows(reading) { grid.is_open(reading.sign(a, word), reading.sign(b, word)) }
+
+  allows_pair(grid, reading, reading.sign(a, word), reading.sign(b, word))
+}
+
 // Follows eliminations and chains until they cross out nothing more. That's quick, but it can miss
 // a match that only a search would prove.
 pub fn Grid.follow_chains(edit self) {
-  claim every reading: Reading {
-    if (old self).allows(reading) { @allows(reading) }
-  }
+  claim @is_within(old self)
+  claim every reading: Reading { @allows(reading) == (old self).allows(reading) }
 
   loop {
     before = copy self
@@ -133,6 +223,7 @@ pub fn Grid.follow_chains(edit self) {
 
 // Keeps the sign's candidates in one script that it can also reach by way of another.
 fn Grid.narrow(edit self, sign: Sign, script: Script, via: Script) {
+  claim @is_within(old self)
   claim every reading: Reading {
     if (old self).allows(reading) { @allows(reading) }
   }
