@@ -52,3 +52,10 @@ pub spec fn is_forced(evidence: [Clue], pair: Match) -> Bool {
     if fits(reading, evidence) { reading.has(pair) }
   }
 }
+
+// Whether the evidence leaves nothing to guess: all the readings that fit have the same matches.
+pub spec fn settles(evidence: [Clue]) -> Bool {
+  every reading: Reading, pair: Match {
+    if fits(reading, evidence) and reading.has(pair) { is_forced(evidence, pair) }
+  }
+}

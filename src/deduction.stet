@@ -1,12 +1,12 @@
 // Decides exactly what evidence forces, by searching for a reading that does without it.
 import random { Rng }
-import ./clues { Clue, is_forced }
-import ./grid { Grid }
+import ./clues { Clue, fits, is_forced, settles }
+import ./grid as grids { Grid }
 import ./reading { Reading }
 import ./signs { Match, Script, Sign, word_count }
 
 pub fn forces(evidence: [Clue], pair: Match) -> Bool {
-  claim if result { is_forced(evidence, pair) }
+  claim result == is_forced(evidence, pair)
 
   var grid = Grid.of(evidence), rng = random.new(0)
   grid.note(:refuted(pair))
@@ -14,26 +14,42 @@ pub fn forces(evidence: [Clue], pair: Match) -> Bool {
 }
 
 pub fn forced_matches(evidence: [Clue]) -> List<Match> {
-  claim every pair in result { is_forced(evidence, pair) }
+  claim every pair: Match { result.has(pair) == is_forced(evidence, pair) }
+  claim (result.size == 3 * word_count) == settles(evidence)
 
   // A forced match is in every reading that fits, so any one of them lists all the candidates.
   var rng = random.new(0)
-  imagine(evidence, edit rng).matches().filter(pair => forces(evidence, pair))
+  reading = imagine(evidence, edit rng)
+  forced = reading.matches().filter(pair => forces(evidence, pair))
+  prove if forced.size == 3 * word_count { settles(evidence) } by {
+    prove every pair in reading.matches() { forces(evidence, pair) }
+    one_reading_settles(evidence, reading)
+  }
+
+  forced
 }
 
-pub fn is_conclusive(evidence: [Clue]) -> Bool { forced_matches(evidence).size == 3 * word_count }
+pub fn is_conclusive(evidence: [Clue]) -> Bool {
+  claim result == settles(evidence)
+
+  forced_matches(evidence).size == 3 * word_count
+}
 
 // Draws one of the readings that fit the evidence. Any can come up, though not equally often.
 pub fn imagine(evidence: [Clue], edit rng: Rng) -> Reading {
+  claim fits(result, evidence)
+
   search(Grid.of(evidence), edit rng) else panic("the evidence contradicts itself")
 }
 
 fn search(take grid: Grid, edit rng: Rng) -> Reading? {
+  claim if result is some(reading) { (old grid).allows(reading) }
   claim if result is none {
     every reading: Reading { not (old grid).allows(reading) }
   }
 
   grid.follow_chains()
+  proof grids.wider_grid_allows(grid, old grid)
   (sign, script) = tightest_choice(grid) else return read_off(grid)
   candidate = try rng.choice(grid.candidates(sign, script))
   guess = Match.between(sign, candidate) else panic("a sign is settled in its own script")
@@ -46,8 +62,16 @@ fn search(take grid: Grid, edit rng: Rng) -> Reading? {
   search(grid, edit rng)
 }
 
+// Whether each sign has just one candidate in each script.
+spec fn is_settled(grid: Grid) -> Bool {
+  every sign: Sign, script: Script { grid.only_candidate(sign, script) is not none }
+}
+
 // Finds the unsettled sign with the fewest candidates in some script, which may be none at all.
 fn tightest_choice(grid: Grid) -> (Sign, Script)? {
+  claim if result is none { is_settled(grid) }
+  claim if result is some((sign, script)) { grid.candidate_count(sign, script) != 1 }
+
   var tightest: (Sign, Script)? = none, fewest = word_count + 1
   for own_script in 0..3 {
     for place in 0..word_count {
@@ -65,15 +89,81 @@ fn tightest_choice(grid: Grid) -> (Sign, Script)? {
   tightest
 }
 
+// If all of a reading's matches are forced, no reading that fits has room for another.
+proof fn one_reading_settles(evidence: [Clue], known: Reading) {
+  require every pair: Match {
+    if known.has(pair) { is_forced(evidence, pair) }
+  }
+
+  claim settles(evidence)
+
+  prove every reading: Reading, pair: Match {
+    if fits(reading, evidence) and reading.has(pair) { is_forced(evidence, pair) }
+  } by {
+    spec forced = Match {
+      first: pair.first,
+      second: known.counterpart(pair.first, pair.second.script),
+    }
+
+    prove is_forced(evidence, forced)
+    prove reading.has(forced)
+    prove forced == pair
+  }
+}
+
+// In a settled grid, two signs that are open to the same River sign are open to each other.
+proof fn river_joins(grid: Grid, a: Sign, b: Sign, river: Sign) {
+  require is_settled(grid), grid.is_chained(), river.script == 0
+  require grid.is_open(a, river), grid.is_open(b, river)
+  claim grid.is_open(a, b)
+
+  spec wedge = if a.script == 1 { a } else { b }
+  spec tower = if a.script == 1 { b } else { a }
+  if a.script == b.script {
+    prove grid.only_candidate(river, a.script) is some(only) and only == a and only == b
+    prove grid.only_candidate(a, a.script) is some(only) and grid.is_open(a, only)
+  } else if a.script != 0 and b.script != 0 {
+    if grid.only_candidate(wedge, 2) is some(only) {
+      prove grid.is_open(wedge, only)
+      prove grid.is_linked(wedge, only, 0)
+      prove grid.only_candidate(wedge, 0) == river
+      prove grid.is_open(only, river)
+      prove grid.only_candidate(river, 2) == only
+      prove only == tower
+    }
+  }
+}
+
 // Turns a settled grid into a reading, whose words are numbered by the first script's places.
 fn read_off(grid: Grid) -> Reading {
+  proved require is_settled(grid) and grid.is_chained()
+  claim grid.allows(result)
+
   var reading = Reading.in_order()
   for script in 1..3 {
+    invariant every done: Sign {
+      if done.script < script {
+        grid.is_open(done, Sign { script: 0, place: reading.word(done) })
+      }
+    }
+
     for place in 0..word_count {
+      invariant every done: Sign {
+        if done.script < script or (done.script == script and done.place < place) {
+          grid.is_open(done, Sign { script: 0, place: reading.word(done) })
+        }
+      }
+
       sign = Sign { script, place }
       counterpart = grid.only_candidate(sign, 0) else panic("the grid isn't settled")
       reading.assign(sign, counterpart.place)
     }
+  }
+
+  prove every a: Sign, b: Sign {
+    if reading.word(a) == reading.word(b) { grid.is_open(a, b) }
+  } by {
+    river_joins(grid, a, b, Sign { script: 0, place: reading.word(a) })
   }
 
   reading

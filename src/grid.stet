@@ -28,6 +28,27 @@ pub spec fn Grid.is_within(self, other: Grid) -> Bool {
   }
 }
 
+// Whether some sign of this script may mean both a and b.
+pub spec fn Grid.is_linked(self, a: Sign, b: Sign, script: Script) -> Bool {
+  any place in 0..word_count {
+    @is_open(a, Sign { script, place }) and @is_open(b, Sign { script, place })
+  }
+}
+
+// Whether the sign may mean this one, and no other of its script.
+pub spec fn Grid.is_only_candidate(self, sign: Sign, only: Sign) -> Bool {
+  every place in 0..word_count {
+    @is_open(sign, Sign { script: only.script, place }) == (place == only.place)
+  }
+}
+
+// Whether each open match from Wedge to Tower can also be reached by way of River.
+pub spec fn Grid.is_chained(self) -> Bool {
+  every a: Sign, b: Sign {
+    if a.script == 1 and b.script == 2 and @is_open(a, b) { @is_linked(a, b, 0) }
+  }
+}
+
 // Any two signs of different scripts may mean the same.
 fn Grid.blank() -> Grid {
   claim every a: Sign, b: Sign { result.is_open(a, b) == (a.script != b.script or a == b) }
@@ -63,11 +84,29 @@ pub fn Grid.candidates(self, sign: Sign, script: Script) -> List<Sign> {
 }
 
 pub fn Grid.candidate_count(self, sign: Sign, script: Script) -> Int {
-  @rows[sign.script][sign.place][script].count(is_open => is_open)
+  claim 0 <= result <= word_count
+  claim (result == 1) == (@only_candidate(sign, script) is not none)
+
+  row = @rows[sign.script][sign.place][script]
+  proof just_one(row)
+  prove every place in 0..word_count { row[place] == @is_open(sign, Sign { script, place }) }
+  prove if row.count(is_open => is_open) == 1 { @only_candidate(sign, script) is not none } by {
+    if row.find(true) is some(place) {
+      prove every other in 0..word_count { row[other] == (other == place) }
+      prove @is_only_candidate(sign, Sign { script, place })
+      prove @only_candidate(sign, script) == Sign { script, place }
+    }
+  }
+
+  row.count(is_open => is_open)
 }
 
 // Returns the sign's counterpart in this script, if just one candidate is left.
 pub fn Grid.only_candidate(self, sign: Sign, script: Script) -> Sign? {
+  claim every only: Sign {
+    (result == only) == (only.script == script and @is_only_candidate(sign, only))
+  }
+
   claim if result is some(only) {
     every reading: Reading {
       if @allows(reading) { reading.word(sign) == reading.word(only) }
@@ -191,6 +230,19 @@ fn Grid.compare(edit self, a: Line, b: Line) {
   }
 }
 
+proof fn just_one(row: [Bool; word_count]) {
+  claim (row.count(is_open => is_open) == 1) == any only in 0..word_count {
+    every place in 0..word_count { row[place] == (place == only) }
+  }
+}
+
+pub proof fn wider_grid_allows(narrower: Grid, wider: Grid) {
+  require narrower.is_within(wider)
+  claim every reading: Reading {
+    if narrower.allows(reading) { wider.allows(reading) }
+  }
+}
+
 proof fn allows_pair(grid: Grid, reading: Reading, a: Sign, b: Sign) {
   claim if grid.allows(reading) and reading.word(a) == reading.word(b) { grid.is_open(a, b) }
 }
@@ -206,12 +258,33 @@ proof fn allows_word(grid: Grid, reading: Reading, word: Word, a: Script, b: Scr
 // a match that only a search would prove.
 pub fn Grid.follow_chains(edit self) {
   claim @is_within(old self)
-  claim every reading: Reading { @allows(reading) == (old self).allows(reading) }
+  claim every reading: Reading {
+    if (old self).allows(reading) { @allows(reading) }
+  }
+
+  claim @is_chained()
 
   loop {
     before = copy self
     for script in 0..3 {
+      invariant @is_within(before)
+      invariant every a: Sign, b: Sign {
+        if a.script == 1 and b.script == 2 and script > 1 and @is_open(a, b) {
+          before.is_linked(a, b, 0)
+        }
+      }
+
       for place in 0..word_count {
+        invariant @is_within(before)
+        invariant every a: Sign, b: Sign {
+          if a.script == 1
+              and b.script == 2
+              and (script > 1 or (script == 1 and a.place < place))
+              and @is_open(a, b) {
+            before.is_linked(a, b, 0)
+          }
+        }
+
         @narrow(Sign { script, place }, (script + 1) % 3, (script + 2) % 3)
         @narrow(Sign { script, place }, (script + 2) % 3, (script + 1) % 3)
       }
@@ -224,11 +297,22 @@ pub fn Grid.follow_chains(edit self) {
 // Keeps the sign's candidates in one script that it can also reach by way of another.
 fn Grid.narrow(edit self, sign: Sign, script: Script, via: Script) {
   claim @is_within(old self)
+  claim every other: Sign {
+    if other.script == script and @is_open(sign, other) { (old self).is_linked(sign, other, via) }
+  }
+
   claim every reading: Reading {
     if (old self).allows(reading) { @allows(reading) }
   }
 
   for place in 0..word_count {
+    invariant @is_within(old self)
+    invariant every other: Sign {
+      if other.script == script and other.place < place and @is_open(sign, other) {
+        (old self).is_linked(sign, other, via)
+      }
+    }
+
     candidate = Sign { script, place }
     if @is_open(sign, candidate) and not @has_link(sign, candidate, via) {
       @cross_out(sign, candidate)
@@ -238,8 +322,8 @@ fn Grid.narrow(edit self, sign: Sign, script: Script, via: Script) {
   if @only_candidate(sign, script) is some(only) { @join(sign, only) }
 }
 
-// Whether some sign of this script may mean both a and b.
 fn Grid.has_link(self, a: Sign, b: Sign, script: Script) -> Bool {
+  claim result == @is_linked(a, b, script)
   claim every reading: Reading {
     if @allows(reading) and reading.word(a) == reading.word(b) { result }
   }

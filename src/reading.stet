@@ -31,6 +31,13 @@ pub fn Reading.shuffled(edit rng: Rng) -> Reading {
 
 // Gives the sign this word. The sign of its script that had the word gets the old one in exchange.
 pub fn Reading.assign(edit self, sign: Sign, word: Word) {
+  claim @word(sign) == word
+  claim every other: Sign {
+    if other.script != sign.script or (other != sign and (old self).word(other) != word) {
+      @word(other) == (old self).word(other)
+    }
+  }
+
   old_word = @words[sign.script][sign.place]
   old_place = @places[sign.script][word]
   @words[sign.script][old_place] = old_word
@@ -59,6 +66,11 @@ pub fn Reading.has(self, pair: Match) -> Bool { @word(pair.first) == @word(pair.
 
 // The three matches among a word's signs.
 pub fn Reading.matches_for(self, word: Word) -> List<Match> {
+  claim result.size == 3
+  claim every pair: Match {
+    result.has(pair) == (@has(pair) and @word(pair.first) == word)
+  }
+
   river = @sign(0, word)
   wedge = @sign(1, word)
   tower = @sign(2, word)
@@ -70,8 +82,18 @@ pub fn Reading.matches_for(self, word: Word) -> List<Match> {
 }
 
 pub fn Reading.matches(self) -> List<Match> {
+  claim result.size == 3 * word_count
+  claim every pair: Match { result.has(pair) == @has(pair) }
+
   var matches = List<Match>()
-  for word in 0..word_count { matches.append(@matches_for(word)) }
+  for word in 0..word_count {
+    invariant every pair: Match {
+      matches.has(pair) == (@has(pair) and @word(pair.first) < word)
+    }
+
+    matches.append(@matches_for(word))
+  }
+
   matches
 }
 
