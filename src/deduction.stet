@@ -1,4 +1,6 @@
 // Decides exactly what evidence forces, by searching for a reading that does without it.
+part proofs/deduction
+
 import random { Rng }
 import ./clues { Clue, fits, is_forced, settles }
 import ./grid as grids { Grid }
@@ -48,7 +50,12 @@ fn search(take grid: Grid, edit rng: Rng) -> Reading? {
     every reading: Reading { not (old grid).allows(reading) }
   }
 
+  claim terminates
+  claim never panics except ["deep recursion"]
+  decreases grid.open_cells()
+
   grid.follow_chains()
+  proof grids.narrowing_closes_cells(grid, old grid)
   proof grids.wider_grid_allows(grid, old grid)
   (sign, script) = tightest_choice(grid) else return read_off(grid)
   candidate = try rng.choice(grid.candidates(sign, script))
@@ -56,9 +63,14 @@ fn search(take grid: Grid, edit rng: Rng) -> Reading? {
 
   var with_guess = grid
   with_guess.note(:confirmed(guess))
+  prove not grid.is_only_candidate(sign, candidate)
+  prove with_guess != grid
+  proof grids.narrowing_closes_cells(with_guess, grid)
   if search(with_guess, edit rng) is some(reading) { return reading }
 
+  spec unguessed = grid
   grid.note(:refuted(guess))
+  proof grids.narrowing_closes_cells(grid, unguessed)
   search(grid, edit rng)
 }
 
@@ -87,51 +99,6 @@ fn tightest_choice(grid: Grid) -> (Sign, Script)? {
   }
 
   tightest
-}
-
-// If all of a reading's matches are forced, no reading that fits has room for another.
-proof fn one_reading_settles(evidence: [Clue], known: Reading) {
-  require every pair: Match {
-    if known.has(pair) { is_forced(evidence, pair) }
-  }
-
-  claim settles(evidence)
-
-  prove every reading: Reading, pair: Match {
-    if fits(reading, evidence) and reading.has(pair) { is_forced(evidence, pair) }
-  } by {
-    spec forced = Match {
-      first: pair.first,
-      second: known.counterpart(pair.first, pair.second.script),
-    }
-
-    prove is_forced(evidence, forced)
-    prove reading.has(forced)
-    prove forced == pair
-  }
-}
-
-// In a settled grid, two signs that are open to the same River sign are open to each other.
-proof fn river_joins(grid: Grid, a: Sign, b: Sign, river: Sign) {
-  require is_settled(grid), grid.is_chained(), river.script == 0
-  require grid.is_open(a, river), grid.is_open(b, river)
-  claim grid.is_open(a, b)
-
-  spec wedge = if a.script == 1 { a } else { b }
-  spec tower = if a.script == 1 { b } else { a }
-  if a.script == b.script {
-    prove grid.only_candidate(river, a.script) is some(only) and only == a and only == b
-    prove grid.only_candidate(a, a.script) is some(only) and grid.is_open(a, only)
-  } else if a.script != 0 and b.script != 0 {
-    if grid.only_candidate(wedge, 2) is some(only) {
-      prove grid.is_open(wedge, only)
-      prove grid.is_linked(wedge, only, 0)
-      prove grid.only_candidate(wedge, 0) == river
-      prove grid.is_open(only, river)
-      prove grid.only_candidate(river, 2) == only
-      prove only == tower
-    }
-  }
 }
 
 // Turns a settled grid into a reading, whose words are numbered by the first script's places.

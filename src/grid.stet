@@ -1,5 +1,7 @@
 // The grid of a logic puzzle: which signs may still mean the same. Each step is proved to keep
 // just the readings that it should.
+part proofs/grid
+
 import ./clues { Clue, Line, agrees, fits }
 import ./reading { Reading, Word }
 import ./signs { Match, Place, Script, Sign, word_count }
@@ -76,6 +78,7 @@ pub fn Grid.of(evidence: [Clue]) -> Grid {
 pub fn Grid.is_open(self, a: Sign, b: Sign) -> Bool { @rows[a.script][a.place][b.script][b.place] }
 
 pub fn Grid.candidates(self, sign: Sign, script: Script) -> List<Sign> {
+  claim every other in result { other.script == script and @is_open(sign, other) }
   claim every reading: Reading {
     if @allows(reading) { result.has(reading.counterpart(sign, script)) }
   }
@@ -124,6 +127,18 @@ pub fn Grid.only_candidate(self, sign: Sign, script: Script) -> Sign? {
 }
 
 pub fn Grid.note(edit self, clue: Clue) {
+  claim if clue is :refuted(pair) { not @is_open(pair.first, pair.second) }
+  claim if clue is :confirmed(pair) {
+    every other: Sign {
+      if other.script == pair.second.script and @is_open(pair.first, other) { other == pair.second }
+    }
+      and every other: Sign {
+        if other.script == pair.first.script and @is_open(pair.second, other) {
+          other == pair.first
+        }
+      }
+  }
+
   claim @is_within(old self)
   claim every reading: Reading {
     @allows(reading) == ((old self).allows(reading) and agrees(reading, clue))
@@ -173,6 +188,10 @@ fn Grid.join(edit self, a: Sign, b: Sign) {
   claim @is_within(old self)
   claim every other: Sign {
     if other.script == b.script and @is_open(a, other) { other == b }
+  }
+
+  claim every other: Sign {
+    if other.script == a.script and @is_open(b, other) { other == a }
   }
 
   claim every reading: Reading {
@@ -230,30 +249,6 @@ fn Grid.compare(edit self, a: Line, b: Line) {
   }
 }
 
-proof fn just_one(row: [Bool; word_count]) {
-  claim (row.count(is_open => is_open) == 1) == any only in 0..word_count {
-    every place in 0..word_count { row[place] == (place == only) }
-  }
-}
-
-pub proof fn wider_grid_allows(narrower: Grid, wider: Grid) {
-  require narrower.is_within(wider)
-  claim every reading: Reading {
-    if narrower.allows(reading) { wider.allows(reading) }
-  }
-}
-
-proof fn allows_pair(grid: Grid, reading: Reading, a: Sign, b: Sign) {
-  claim if grid.allows(reading) and reading.word(a) == reading.word(b) { grid.is_open(a, b) }
-}
-
-// A grid that allows a reading leaves each word's signs open to each other.
-proof fn allows_word(grid: Grid, reading: Reading, word: Word, a: Script, b: Script) {
-  claim if grid.allows(reading) { grid.is_open(reading.sign(a, word), reading.sign(b, word)) }
-
-  allows_pair(grid, reading, reading.sign(a, word), reading.sign(b, word))
-}
-
 // Follows eliminations and chains until they cross out nothing more. That's quick, but it can miss
 // a match that only a search would prove.
 pub fn Grid.follow_chains(edit self) {
@@ -263,8 +258,11 @@ pub fn Grid.follow_chains(edit self) {
   }
 
   claim @is_chained()
+  claim terminates
 
   loop {
+    decreases @open_cells()
+
     before = copy self
     for script in 0..3 {
       invariant @is_within(before)
@@ -290,6 +288,7 @@ pub fn Grid.follow_chains(edit self) {
       }
     }
 
+    proof narrowing_closes_cells(self, before)
     if self == before { return }
   }
 }

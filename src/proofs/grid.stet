@@ -1,0 +1,95 @@
+// Lemmas about grids.
+part of grid
+
+proof fn just_one(row: [Bool; word_count]) {
+  claim (row.count(is_open => is_open) == 1) == any only in 0..word_count {
+    every place in 0..word_count { row[place] == (place == only) }
+  }
+}
+
+pub proof fn wider_grid_allows(narrower: Grid, wider: Grid) {
+  require narrower.is_within(wider)
+  claim every reading: Reading {
+    if narrower.allows(reading) { wider.allows(reading) }
+  }
+}
+
+proof fn allows_pair(grid: Grid, reading: Reading, a: Sign, b: Sign) {
+  claim if grid.allows(reading) and reading.word(a) == reading.word(b) { grid.is_open(a, b) }
+}
+
+// A grid that allows a reading leaves each word's signs open to each other.
+proof fn allows_word(grid: Grid, reading: Reading, word: Word, a: Script, b: Script) {
+  claim if grid.allows(reading) { grid.is_open(reading.sign(a, word), reading.sign(b, word)) }
+
+  allows_pair(grid, reading, reading.sign(a, word), reading.sign(b, word))
+}
+
+const sign_count = 3 * word_count
+
+// Numbers every cell, so that they can be counted.
+spec fn Grid.is_open_at(self, cell: Int) -> Bool {
+  0 <= cell < sign_count * sign_count
+    and @is_open(sign_at(cell / sign_count), sign_at(cell % sign_count))
+}
+
+spec fn sign_at(index: Int) -> Sign {
+  require 0 <= index < sign_count
+
+  Sign { script: index / word_count, place: index % word_count }
+}
+
+pub spec fn Grid.open_cells(self) -> Int {
+  claim result >= 0
+
+  range_list(0, sign_count * sign_count).count(cell => @is_open_at(cell))
+}
+
+// This is why following chains and searching come to an end.
+pub proof fn narrowing_closes_cells(narrower: Grid, wider: Grid) {
+  require narrower.is_within(wider)
+  claim narrower == wider or narrower.open_cells() < wider.open_cells()
+
+  prove every a: Sign, b: Sign {
+    if narrower.is_open(a, b) != wider.is_open(a, b) { narrower.open_cells() < wider.open_cells() }
+  } by {
+    spec cell = (a.script * word_count + a.place) * sign_count + b.script * word_count + b.place
+    prove sign_at(cell / sign_count) == a and sign_at(cell % sign_count) == b
+    prove wider.is_open_at(cell) and not narrower.is_open_at(cell)
+    prove every other in 0..sign_count * sign_count {
+      if narrower.is_open_at(other) { wider.is_open_at(other) }
+    }
+
+    fewer_open(narrower, wider, cell, sign_count * sign_count)
+  }
+
+  if narrower.open_cells() >= wider.open_cells() { same_cells(narrower, wider) }
+}
+
+proof fn same_cells(one: Grid, other: Grid) {
+  require every a: Sign, b: Sign { one.is_open(a, b) == other.is_open(a, b) }
+  claim one == other
+
+  prove every script: Script, place: Place, across: Script, column: Place {
+    one.rows[script][place][across][column] == other.rows[script][place][across][column]
+  } by {
+    same_cell(one, other, Sign { script, place }, Sign { script: across, place: column })
+  }
+}
+
+proof fn same_cell(one: Grid, other: Grid, a: Sign, b: Sign) {
+  require every x: Sign, y: Sign { one.is_open(x, y) == other.is_open(x, y) }
+  claim one.is_open(a, b) == other.is_open(a, b)
+}
+
+proof fn fewer_open(narrower: Grid, wider: Grid, closed: Int, end: Int) {
+  require 0 <= closed, 0 <= end, wider.is_open_at(closed) and not narrower.is_open_at(closed)
+  require every cell in 0..end {
+    if narrower.is_open_at(cell) { wider.is_open_at(cell) }
+  }
+
+  claim range_list(0, end).count(cell => narrower.is_open_at(cell)) + Int(closed < end)
+    <= range_list(0, end).count(cell => wider.is_open_at(cell))
+
+  if end > 0 { fewer_open(narrower, wider, closed, end - 1) }
+}
