@@ -1,7 +1,10 @@
 // The rules of the race. Every scholar's move, human or not, goes through Game.play.
+part proofs/game
+
 import ./clues { Clue, Line, fits, is_forced }
 import ./deduction
 import ./journal { Paper, Scholar, Verdict }
+import ./reading { Reading }
 import ./signs { Match }
 import ./stone { Exhibit, FragmentId, Stone }
 
@@ -32,6 +35,10 @@ pub type Game {
   claim every i in 0..@papers.size {
     every j in 0..i { @papers[i].pair != @papers[j].pair }
   }
+  // Nobody studies a fragment twice.
+  claim every i in 0..@studies.size {
+    every j in 0..i { @studies[i] != @studies[j] }
+  }
   // Every correct claim in the journal has earned credit, and no wrong one has.
   claim every paper in @papers { (paper.verdict.credit > 0) == @stone.truth.has(paper.pair) }
   // What was called proven is true.
@@ -52,6 +59,12 @@ pub fn Game.evidence(self, scholar: Scholar) -> List<Clue> {
       or (any study in @studies {
         study.scholar == scholar and clue == @stone.clue(study.fragment)
       })
+  }
+
+  // None of it is left out.
+  claim every paper in @papers { result.has(paper.clue()) }
+  claim every id in 0..stone.fragment_count {
+    if @has_studied(scholar, id) { result.has(@stone.clue(id)) }
   }
 
   claim fits(@stone.truth, result)
@@ -77,12 +90,19 @@ pub fn Game.view(self, me: Scholar) -> View {
 
 // The matches that this scholar could publish as proven.
 pub fn View.provable(self) -> List<Match> {
-  claim every pair in result { is_forced(@evidence, pair) }
+  claim every pair: Match {
+    result.has(pair)
+      == (is_forced(@evidence, pair) and every paper in @papers { paper.pair != pair })
+  }
 
   deduction.forced_matches(@evidence).filter(pair => journal.paper_on(@papers, pair) is none)
 }
 
 pub fn View.unstudied(self) -> List<FragmentId> {
+  claim every fragment: FragmentId {
+    result.has(fragment) == not @studies.has(Study { scholar: @me, fragment })
+  }
+
   all: List<FragmentId> = List.filled_by(stone.fragment_count, id => id)
   all.filter(fragment => not @studies.has(Study { scholar: @me, fragment }))
 }
@@ -102,7 +122,60 @@ pub proof fn views_keep_secrets(a: Game, b: Game, me: Scholar) {
 }
 
 // The stone has been read once the journal alone forces every match.
-pub fn Game.is_over(self) -> Bool { deduction.is_conclusive(journal.public_evidence(@papers)) }
+pub fn Game.is_over(self) -> Bool {
+  claim result == every pair: Match {
+    if @stone.truth.has(pair) { is_forced(journal.public_evidence(@papers), pair) }
+  }
+
+  prove fits(@stone.truth, journal.public_evidence(@papers))
+  prove if every pair: Match {
+    if @stone.truth.has(pair) { is_forced(journal.public_evidence(@papers), pair) }
+  } {
+    clues.settles(journal.public_evidence(@papers))
+  } by {
+    deduction.one_reading_settles(journal.public_evidence(@papers), @stone.truth)
+  }
+
+  deduction.is_conclusive(journal.public_evidence(@papers))
+}
+
+// Whether the scholar has a fragment left to study, or a proof to publish.
+pub spec fn View.has_sure_move(self) -> Bool {
+  (any fragment in 0..stone.fragment_count { not @studies.has(Study { scholar: @me, fragment }) })
+    or (any pair: Match {
+      is_forced(@evidence, pair) and every paper in @papers { paper.pair != pair }
+    })
+}
+
+// While the game lasts, nobody is stuck or has to guess.
+pub proof fn nobody_has_to_guess(game: Game, me: Scholar) {
+  claim if game.view(me) returns view and game.is_over() returns false { view.has_sure_move() }
+
+  if game.view(me) returns view
+      and game.is_over() returns false
+      and every id in 0..stone.fragment_count { game.has_studied(me, id) } {
+    prove every pair: Match {
+      if game.stone.truth.has(pair) and not is_forced(journal.public_evidence(game.papers), pair) {
+        view.has_sure_move()
+      }
+    } by {
+      all_fragments_force(game, me, pair)
+      unforced_is_unpublished(game, pair)
+      prove is_forced(view.evidence, pair)
+    }
+  }
+}
+
+pub spec fn Game.move_count(self) -> Int { @studies.size + @papers.size }
+
+// Every move adds one to the count, so every game comes to an end. Three scholars can each study
+// twelve fragments, and there are 147 pairs of signs to claim.
+pub proof fn games_are_short(game: Game) {
+  claim game.move_count() <= 3 * 12 + 147
+
+  pigeonhole_in_range(game.studies, study => Int(study.scholar) * 12 + study.fragment, 0, 36)
+  pigeonhole_in_range(game.papers, paper => match_number(paper.pair), 0, 147)
+}
 
 fn Game.refusal(self, move: Move) -> Refusal? {
   if @is_over() { return :game_over }
@@ -116,6 +189,7 @@ fn Game.refusal(self, move: Move) -> Refusal? {
 pub fn Game.play(edit self, move: Move) {
   claim if fails { identical(self, old self) }
   claim identical(@stone, old @stone)
+  claim if succeeds { @move_count() == (old self).move_count() + 1 }
   claim if move is :study(_) { @papers == old @papers }
   claim if move is :publish(pair) {
     // The first claim of a match is always taken, and a later one never is.

@@ -1,6 +1,6 @@
 // The stone: its fragments, and the true reading that they all agree with.
 import random { Rng }
-import ./clues { Clue, Line, agrees, have_same_words }
+import ./clues { Clue, Line, agrees, have_same_words, settles }
 import ./deduction
 import ./inscription { Inscription, Verse }
 import ./reading { Reading }
@@ -24,6 +24,10 @@ pub type Stone {
   claim @fragments.size == fragment_count
   // No fragment lies.
   claim every fragment in @fragments { have_same_words(@truth, fragment.face, fragment.crusted) }
+  // Every stone can be read without guessing.
+  claim settles(@fragments.map(fragment => fragment.clue()))
+
+pub fn Fragment.clue(self) -> Clue { :parallel(@face, @crusted) }
 
 // Makes a stone whose fragments, taken together, force every match.
 pub fn Stone.carve(edit rng: Rng) -> Stone {
@@ -33,7 +37,7 @@ pub fn Stone.carve(edit rng: Rng) -> Stone {
     var fragments = List<Fragment>()
     for id in 0..fragment_count { fragments.push(break_off(id, text.verses[id], truth)) }
 
-    evidence = fragments.map(fragment => Clue.parallel(fragment.face, fragment.crusted))
+    evidence = fragments.map(fragment => fragment.clue())
     if deduction.is_conclusive(evidence) { return Stone { truth, text, fragments } }
   }
 }
@@ -57,7 +61,7 @@ pub fn Stone.exhibits(self) -> List<Exhibit> {
 pub fn Stone.clue(self, id: FragmentId) -> Clue {
   claim agrees(@truth, result)
 
-  :parallel(@fragments[id].face, @fragments[id].crusted)
+  @fragments[id].clue()
 }
 
 fn carved(seed: Int) -> Stone {

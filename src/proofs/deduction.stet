@@ -2,7 +2,7 @@
 part of deduction
 
 // If all of a reading's matches are forced, no reading that fits has room for another.
-proof fn one_reading_settles(evidence: [Clue], known: Reading) {
+pub proof fn one_reading_settles(evidence: [Clue], known: Reading) {
   require every pair: Match {
     if known.has(pair) { is_forced(evidence, pair) }
   }
