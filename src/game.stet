@@ -46,7 +46,11 @@ pub type Game {
     if paper.is_proven { @stone.truth.has(paper.pair) }
   }
 
-pub fn Game.new(take stone: Stone) -> Game { Game { stone } }
+pub fn Game.new(take stone: Stone) -> Game {
+  claim result.turn == :you and result.move_count() == 0
+
+  Game { stone }
+}
 
 pub fn Game.has_studied(self, scholar: Scholar, fragment: FragmentId) -> Bool {
   @studies.has(Study { scholar, fragment })
@@ -185,12 +189,35 @@ fn Game.refusal(self, move: Move) -> Refusal? {
   }
 }
 
+// What a claim earns, by the table in README.md.
+pub spec fn Game.price(self, pair: Match) -> Int {
+  public = journal.public_evidence(@papers)
+  if not @stone.truth.has(pair) { return -3 }
+  if is_forced(public, pair) { return 1 }
+  is_word_linked = any other: Match {
+    @stone.truth.word(other.first) == @stone.truth.word(pair.first) and is_forced(public, other)
+  }
+
+  if is_word_linked { 5 } else { 2 }
+}
+
 // Makes a move for the scholar whose turn it is, or fails with a Refusal.
 pub fn Game.play(edit self, move: Move) {
   claim if fails { identical(self, old self) }
   claim identical(@stone, old @stone)
-  claim if succeeds { @move_count() == (old self).move_count() + 1 }
-  claim if move is :study(_) { @papers == old @papers }
+  claim if succeeds {
+    @turn == (old @turn).next() and @move_count() == (old self).move_count() + 1
+  }
+
+  claim if move is :study(fragment) {
+    // A scholar's first study of a fragment is always taken, and a later one never is.
+    succeeds == (not (old self).is_over() and not (old self).has_studied(old @turn, fragment))
+  }
+
+  claim if succeeds and move is :study(fragment) {
+    @studies == old @studies + [Study { scholar: old @turn, fragment }] and @papers == old @papers
+  }
+
   claim if move is :publish(pair) {
     // The first claim of a match is always taken, and a later one never is.
     succeeds == (not (old self).is_over() and every paper in old @papers { paper.pair != pair })
@@ -199,9 +226,21 @@ pub fn Game.play(edit self, move: Move) {
   claim if succeeds and move is :publish(pair) {
     @papers.last() is some(paper)
       and @papers == old @papers + [paper]
+      and @studies == old @studies
       and paper.pair == pair
       and paper.author == old @turn
-      and if paper.is_proven { is_forced((old self).evidence(paper.author), pair) }
+      and paper.is_proven == is_forced((old self).evidence(paper.author), pair)
+      and paper.verdict.credit == (old self).price(pair)
+  }
+
+  // A total changes only when its own scholar publishes, and then by the price.
+  claim every scholar: Scholar {
+    journal.score(@papers, scholar) - journal.score(old @papers, scholar)
+      == if succeeds and scholar == old @turn and move is :publish(pair) {
+        (old self).price(pair)
+      } else {
+        0
+      }
   }
 
   if @refusal(move) is some(reason) { fail reason }
@@ -217,7 +256,19 @@ pub fn Game.play(edit self, move: Move) {
 }
 
 fn Game.judge(self, pair: Match) -> Verdict {
+  claim result.credit == @price(pair)
+
   if not @stone.truth.has(pair) { return :wrong }
   public = journal.public_evidence(@papers)
+  prove fits(@stone.truth, public)
+  spec word_matches = @stone.truth.matches_for(@stone.truth.word(pair.first))
+  prove every other: Match {
+    if is_forced(public, other) { @stone.truth.has(other) }
+  }
+
+  prove (any other in word_matches { is_forced(public, other) }) == any other: Match {
+    @stone.truth.word(other.first) == @stone.truth.word(pair.first) and is_forced(public, other)
+  }
+
   Verdict.of_correct(pair, @stone.truth, other => deduction.forces(public, other))
 }

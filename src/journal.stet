@@ -1,5 +1,5 @@
 // The scholars, and the public record of what they've claimed.
-import ./clues { Clue }
+import ./clues { Clue, agrees }
 import ./reading { Reading }
 import ./signs { Match }
 
@@ -21,7 +21,15 @@ pub table Verdict | credit: Int {
 // A paper is proven if its author's evidence forced it, and otherwise it's a conjecture.
 pub data Paper { author: Scholar, pair: Match, verdict: Verdict, is_proven: Bool }
 
-pub fn Scholar.next(self) -> Scholar { Scholar.all[(Int(self) + 1) % Scholar.all.size] }
+pub fn Scholar.next(self) -> Scholar {
+  claim result == match self {
+    :you => Scholar.orlo
+    :orlo => Scholar.quill
+    :quill => Scholar.you
+  }
+
+  Scholar.all[(Int(self) + 1) % Scholar.all.size]
+}
 
 // Judges a correct claim. `is_known` says whether the journal already forces a match.
 pub fn Verdict.of_correct(pair: Match, reading: Reading, is_known: fn(Match) -> Bool) -> Verdict {
@@ -30,6 +38,10 @@ pub fn Verdict.of_correct(pair: Match, reading: Reading, is_known: fn(Match) -> 
 }
 
 pub fn Paper.clue(self) -> Clue {
+  claim every reading: Reading {
+    agrees(reading, result) == (reading.has(@pair) == (@verdict.credit > 0))
+  }
+
   if @verdict == :wrong { :refuted(@pair) } else { :confirmed(@pair) }
 }
 
@@ -40,10 +52,20 @@ pub fn paper_on(papers: [Paper], pair: Match) -> Paper? {
 }
 
 pub fn score(papers: [Paper], scholar: Scholar) -> Int {
+  // A scholar's total is the credit of their own papers.
+  claim result == papers.filter(paper => paper.author == scholar).sum(paper => paper.verdict.credit)
+
   papers.sum(paper => if paper.author == scholar { paper.verdict.credit } else { 0 })
 }
 
 pub fn leaders(papers: [Paper]) -> List<Scholar> {
+  // Whoever has the most credit leads, and somebody always does.
+  claim every scholar: Scholar {
+    result.has(scholar) == every other: Scholar { score(papers, other) <= score(papers, scholar) }
+  }
+
+  claim not result.is_empty()
+
   Scholar.all.filter(
     scholar => Scholar.all.all(other => score(papers, scholar) >= score(papers, other))
   )
