@@ -102,6 +102,23 @@ pub fn View.provable(self) -> List<Match> {
   deduction.forced_matches(@evidence).filter(pair => journal.paper_on(@papers, pair) is none)
 }
 
+// What this scholar can prove now and couldn't before, unless it's too late to publish it.
+pub fn View.newly_provable(self, before: View) -> List<Match> {
+  if deduction.is_conclusive(journal.public_evidence(@papers)) { return [] }
+  known = before.provable()
+  @provable().filter(pair => not known.has(pair))
+}
+
+// What this scholar would know if the journal stopped after this many papers.
+pub fn View.with_first_papers(self, count: Size) -> View {
+  fragments = @evidence.filter(clue => clue is :parallel(_, _))
+  View {
+    ..self,
+    papers: @papers[..count],
+    evidence: journal.public_evidence(@papers[..count]) + fragments,
+  }
+}
+
 pub fn View.unstudied(self) -> List<FragmentId> {
   claim every fragment: FragmentId {
     result.has(fragment) == not @studies.has(Study { scholar: @me, fragment })
@@ -227,10 +244,15 @@ pub fn Game.play(edit self, move: Move) {
     @papers.last() is some(paper)
       and @papers == old @papers + [paper]
       and @studies == old @studies
-      and paper.pair == pair
-      and paper.author == old @turn
-      and paper.is_proven == is_forced((old self).evidence(paper.author), pair)
       and paper.verdict.credit == (old self).price(pair)
+      // Everyone reads the journal, so this is all that a paper may tell.
+      and paper == Paper {
+        author: old @turn,
+        pair,
+        verdict: paper.verdict,
+        is_proven: is_forced((old self).evidence(old @turn), pair),
+        noun: if paper.verdict == :breakthrough { @stone.noun(pair.first) } else { none },
+      }
   }
 
   // A total changes only when its own scholar publishes, and then by the price.
@@ -248,7 +270,9 @@ pub fn Game.play(edit self, move: Move) {
     :study(fragment) => @studies.push(Study { scholar: @turn, fragment })
     :publish(pair) => {
       is_proven = deduction.forces(@evidence(@turn), pair)
-      @papers.push(Paper { author: @turn, pair, verdict: @judge(pair), is_proven })
+      verdict = @judge(pair)
+      noun: Text? = if verdict == :breakthrough { @stone.noun(pair.first) } else { none }
+      @papers.push(Paper { author: @turn, pair, verdict, is_proven, noun })
     }
   }
 

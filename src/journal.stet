@@ -19,7 +19,13 @@ pub table Verdict | credit: Int {
 }
 
 // A paper is proven if its author's evidence forced it, and otherwise it's a conjecture.
-pub data Paper { author: Scholar, pair: Match, verdict: Verdict, is_proven: Bool }
+pub data Paper {
+  author: Scholar,
+  pair: Match,
+  verdict: Verdict,
+  is_proven: Bool,
+  noun: Text? = none,  // A breakthrough tells everyone the word's English.
+}
 
 pub fn Scholar.next(self) -> Scholar {
   claim result == match self {

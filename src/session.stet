@@ -1,11 +1,12 @@
 // A game as the player meets it: each line that they type gets some lines in reply.
 import random { Rng }
 import ./command
-import ./game { Game, Move, Refusal }
+import ./game { Game, Move }
 import ./glossary
-import ./journal { Paper, Scholar }
+import ./journal { Scholar }
 import ./notebook
 import ./pages
+import ./report
 import ./rival { Decision, Temper }
 import ./signs { Match }
 import ./stone { Stone }
@@ -14,6 +15,7 @@ pub type Session {
   game: Game,
   rng: Rng,
   unlocked: Map<Match, Int> = Map(),  // What each paper gave away. It's secret until the glossary.
+  answers: List<Decision> = [],  // What the rivals did and said after the player's latest move.
   pub readonly is_finished: Bool = false,
 }
 
@@ -38,7 +40,7 @@ pub fn Session.respond(edit self, line: Str) -> Text {
   if line.is_blank() { return pages.prompt(view) }
   typed = command.parse(line) catch mistake { return mistake.message }
   match typed {
-    :play(move) => @play_round(move)
+    :play(move) => @answer_move(move)
     :fragments => pages.fragments(view)
     :notes => notebook.notes(view)
     :journal => pages.papers(view)
@@ -53,21 +55,27 @@ pub fn Session.finish(edit self) -> Text {
   glossary.page(@game, @unlocked)
 }
 
-fn Session.play_round(edit self, move: Move) -> Text {
-  @play(move) catch refusal { return explain(refusal) }
-  var lines = @own_report(move)
+fn Session.answer_move(edit self, move: Move) -> Text {
+  @play_round(move) catch refusal { return report.refusal(refusal) }
+  view = @game.view(:you)
+  news = report.round(view, move, @answers)
+  if @game.is_over() {
+    "{news}\n\nWith that, the journal settles every sign.\n\n{@finish()}"
+  } else {
+    "{news}\n\n{pages.prompt(view)}"
+  }
+}
+
+// Makes the player's move and then the rivals', or fails with a Refusal.
+fn Session.play_round(edit self, move: Move) {
+  @play(move)
+  @answers = []
   while not @game.is_over() {
     temper = temper_of(@game.turn) else break
-    lines.append(@play_rival(temper))
+    decision = rival.decide(@game.view(@game.turn), temper, edit @rng)
+    @play(decision.move) catch _ { panic("a rival chose a move that isn't allowed") }
+    @answers.push(decision)
   }
-
-  if @game.is_over() {
-    lines.push("\nWith that, the journal settles every sign.\n\n{@finish()}")
-  } else {
-    lines.push("\n{pages.prompt(@game.view(:you))}")
-  }
-
-  lines.join("\n")
 }
 
 // Makes a move, and notes what it gave away.
@@ -76,84 +84,6 @@ fn Session.play(edit self, move: Move) {
   @game.play(move)
   :publish(pair) = move else return
   others = Scholar.all.filter(scholar => scholar != before.turn)
-  @unlocked[pair] = Set.of(others.flat_map(scholar => newly_provable(before, @game, scholar))).size
-}
-
-fn newly_provable(before: Game, after: Game, scholar: Scholar) -> List<Match> {
-  if after.is_over() { return [] }  // It's too late to publish them.
-
-  known = before.view(scholar).provable()
-  after.view(scholar).provable().filter(pair => not known.has(pair))
-}
-
-fn explain(refusal: Refusal) -> Text {
-  match refusal {
-    :already_studied => "You've studied that one. Type fragments to see it again."
-    :already_published(paper) if paper.verdict == :wrong => "That has already been refuted."
-    :already_published(paper) =>
-      "{paper.author.title} published that already, and only the first claim counts."
-    :game_over => "The stone has been read."
-  }
-}
-
-fn Session.own_report(self, move: Move) -> List<Text> {
-  match move {
-    :study(id) => {
-      fragment = @game.stone.fragments[id]
-      ["You study fragment {id + 1}:  {fragment.face}  has the same words as  {fragment.crusted}"]
-    }
-    :publish(pair) => {
-      paper = @latest_paper()
-      basis = if paper.is_proven { "and your evidence proves it" } else { "as a conjecture" }
-      ["You publish that {pair}, {basis}.", @outcome(paper)]
-    }
-  }
-}
-
-fn Session.play_rival(edit self, temper: Temper) -> List<Text> {
-  name = @game.turn.title
-  before = @game
-  decision = rival.decide(@game.view(@game.turn), temper, edit @rng)
-  @play(decision.move) catch _ { panic("a rival chose a move that isn't allowed") }
-  if decision.move is :study(id) {
-    aside = if decision.is_holding_back { " slips a finished paper into a drawer, and" } else { "" }
-    return ["{name}{aside} studies fragment {id + 1}."]
-  }
-
-  paper = @latest_paper()
-  basis = if paper.is_proven { "and calls it proven" } else { "as a conjecture" }
-  var lines: List<Text> = [
-    "{name} publishes that {paper.pair}, {basis}.",
-    "  \"{remark(decision)}\"",
-    @outcome(paper),
-  ]
-
-  unlocked = newly_provable(before, @game, :you).size
-  if unlocked > 0 {
-    lines.push("  That unlocks {unlocked.with_noun("match", "matches")} for you!")
-  }
-
-  lines
-}
-
-// A rival's estimate of what their claim gives away.
-fn remark(decision: Decision) -> Text {
-  count = decision.giveaway.round().to_int() else panic("an estimate is a small number")
-  if count == 0 { return "I doubt this helps either of you." }
-  "By my estimate this gives away {count.with_noun("match", "matches")}. So be it."
-}
-
-fn Session.latest_paper(self) -> Paper { @game.papers.last() else panic("nothing is published") }
-
-fn Session.outcome(self, paper: Paper) -> Text {
-  points = pages.points(paper.verdict)
-  match paper.verdict {
-    :link => "  A new link: {points}."
-    :footnote => "  A footnote, since the journal implied it: {points}."
-    :wrong => "  Wrong: {points}. Now everyone knows that those signs differ."
-    :breakthrough => {
-      word = @game.stone.truth.word(paper.pair.first)
-      "  A breakthrough: {points}. The word is read at last, and it's \"{@game.stone.text.nouns[word]}\"."
-    }
-  }
+  unlocked = others.flat_map(scholar => @game.view(scholar).newly_provable(before.view(scholar)))
+  @unlocked[pair] = Set.of(unlocked).size
 }

@@ -54,7 +54,7 @@ test "a player who publishes only what's proven reaches the glossary" (seed: Int
   }
 
   expect session.game.is_over() and reply.contains("settles every sign.\n\nTHE GLOSSARY")
-  expect session.unlocked.get(session.latest_paper().pair) == 0
+  expect session.game.papers.last() is some(last) and session.unlocked.get(last.pair) == 0
   for paper in session.game.papers {
     expect reply.lines().any(line => line.contains("{paper.pair}  {paper.author.title}"))
   }

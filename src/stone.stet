@@ -4,7 +4,7 @@ import ./clues { Clue, Line, agrees, have_same_words, settles }
 import ./deduction
 import ./inscription { Inscription, Verse }
 import ./reading { Reading }
-import ./signs { Script, word_count }
+import ./signs { Script, Sign, word_count }
 
 pub const fragment_count = inscription.verse_count
 
@@ -56,6 +56,9 @@ fn break_off(id: FragmentId, verse: Verse, truth: Reading) -> Fragment {
 pub fn Stone.exhibits(self) -> List<Exhibit> {
   @fragments.map(piece => Exhibit { face: piece.face, crusted_script: piece.crusted.script })
 }
+
+// The English for what this sign means.
+pub fn Stone.noun(self, sign: Sign) -> Text { @text.nouns[@truth.word(sign)] }
 
 // What a scholar learns by studying this fragment.
 pub fn Stone.clue(self, id: FragmentId) -> Clue {
