@@ -198,7 +198,7 @@ pub proof fn games_are_short(game: Game) {
   pigeonhole_in_range(game.papers, paper => match_number(paper.pair), 0, 147)
 }
 
-fn Game.refusal(self, move: Move) -> Refusal? {
+pub fn Game.refusal(self, move: Move) -> Refusal? {
   if @is_over() { return :game_over }
   match move {
     :study(fragment) => if @has_studied(@turn, fragment) { :already_studied } else { none }
@@ -221,6 +221,12 @@ pub spec fn Game.price(self, pair: Match) -> Int {
 // Makes a move for the scholar whose turn it is, or fails with a Refusal.
 pub fn Game.play(edit self, move: Move) {
   claim if fails { identical(self, old self) }
+  claim if fails reason {
+    (old self).refusal(move) == reason
+  } else {
+    (old self).refusal(move) is none
+  }
+
   claim identical(@stone, old @stone)
   claim if succeeds {
     @turn == (old @turn).next() and @move_count() == (old self).move_count() + 1

@@ -19,6 +19,18 @@ test "the seed that's printed replays a random stone" with scenarios {
   })
 }
 
+test "all that's printed is the session's replies, and then the seed" with scenarios {
+  with_tool(() => {
+    typed = ["study 1", "publish ba ##", "hint", "dig", "quit"]
+    var session = Session(1), expected = "{session.opening()}\n"
+    for line in typed { expected.add("{session.respond(line)}\n") }
+
+    played = run_command("--seed 1", input: typed.join("\n"))
+    expect played.stdout == "{expected}To play this stone again, use --seed 1.\n"
+    expect played.stderr == ""
+  })
+}
+
 test "a seed has to be a number" with scenarios {
   with_tool(() => { expect run_command("--seed granite").exit_code == 2 })
 }

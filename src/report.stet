@@ -17,6 +17,10 @@ pub fn refusal(reason: Refusal) -> Text {
 }
 
 // `view` is the player's once the round is over, and `answers` has the rivals' moves in order.
+pub fn round_and_prompt(view: View, move: Move, answers: [Decision]) -> Text {
+  "{round(view, move, answers)}\n\n{pages.prompt(view)}"
+}
+
 pub fn round(view: View, move: Move, answers: [Decision]) -> Text {
   var lines = own_turn(view, move), scholar = view.me
   for decision in answers {

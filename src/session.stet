@@ -1,4 +1,5 @@
-// A game as the player meets it: each line that they type gets some lines in reply.
+// A game as the player meets it: each line that they type gets some lines in reply. Nothing here
+// may use a port, so the replies are all that can reach them.
 import random { Rng }
 import ./command
 import ./game { Game, Move }
@@ -25,17 +26,22 @@ table temper_of(scholar: Scholar) -> Temper? {
   :quill => rival.bold
 }
 
-pub fn Session.new(seed: Int) -> Session {
+pub fn Session.new(seed: Int) -> Session uses nothing {
   var carving = random.stream(seed, 0)
   Session { game: Game(Stone.carve(edit carving)), rng: random.stream(seed, 1) }
 }
 
-pub fn Session.opening(self) -> Text {
+pub fn Session.opening(self) -> Text uses nothing {
   view = @game.view(:you)
   "{pages.introduction}\n\n{pages.help()}\n\n{pages.fragments(view)}\n\n{pages.prompt(view)}"
 }
 
-pub fn Session.respond(edit self, line: Str) -> Text {
+pub fn Session.respond(edit self, line: Str) -> Text uses nothing {
+  // The glossary, which shows the answer, comes only when the game is over or the player quits.
+  claim if @is_finished and not old @is_finished {
+    @game.is_over() or command.parse(line) returns :quit
+  }
+
   view = @game.view(:you)
   if line.is_blank() { return pages.prompt(view) }
   typed = command.parse(line) catch mistake { return mistake.message }
@@ -50,24 +56,67 @@ pub fn Session.respond(edit self, line: Str) -> Text {
   }
 }
 
-pub fn Session.finish(edit self) -> Text {
+pub fn Session.finish(edit self) -> Text uses nothing {
+  claim @is_finished
+
   @is_finished = true
   glossary.page(@game, @unlocked)
 }
 
+// Take two games that look the same to the player before and after they type a line, and in which
+// the rivals said the same. Whatever else differs, the reply is the same, until the glossary.
+pub fn replies_keep_secrets(take a: Session, take b: Session, line: Str) -> ProofOnly<Bool>
+    fails nothing {
+  claim result
+
+  were_alike = look_alike(a, b)
+  reply_a = a.respond(line)
+  reply_b = b.respond(line)
+  are_alike = look_alike(a, b) and not a.is_finished and not b.is_finished
+  proof_only(
+    if were_alike and are_alike and say_the_same(a.answers, b.answers) { reply_a == reply_b }
+  )
+}
+
+pub proof fn openings_keep_secrets(a: Session, b: Session) {
+  claim if look_alike(a, b) { a.opening() == b.opening() }
+}
+
+fn look_alike(a: Session, b: Session) -> Bool {
+  a.game.view(:you) == b.game.view(:you) and a.game.turn == b.game.turn
+}
+
+// This names each thing that a rival may say, so that nothing else in a Decision can be printed.
+spec fn say_the_same(a: [Decision], b: [Decision]) -> Bool {
+  a.size == b.size and every i in 0..a.size {
+    a[i].move == b[i].move
+      and identical(a[i].giveaway, b[i].giveaway)
+      and a[i].is_holding_back == b[i].is_holding_back
+  }
+}
+
 fn Session.answer_move(edit self, move: Move) -> Text {
+  claim if @is_finished and not old @is_finished { @game.is_over() }
+  claim match (old @game).refusal(move) {
+    some(reason) => result == report.refusal(reason)
+    none => @is_finished or result == report.round_and_prompt(@game.view(:you), move, @answers)
+  }
+
   @play_round(move) catch refusal { return report.refusal(refusal) }
   view = @game.view(:you)
+  if not @game.is_over() { return report.round_and_prompt(view, move, @answers) }
   news = report.round(view, move, @answers)
-  if @game.is_over() {
-    "{news}\n\nWith that, the journal settles every sign.\n\n{@finish()}"
-  } else {
-    "{news}\n\n{pages.prompt(view)}"
-  }
+  "{news}\n\nWith that, the journal settles every sign.\n\n{@finish()}"
 }
 
 // Makes the player's move and then the rivals', or fails with a Refusal.
 fn Session.play_round(edit self, move: Move) {
+  claim if fails reason {
+    (old @game).refusal(move) == reason
+  } else {
+    (old @game).refusal(move) is none
+  }
+
   @play(move)
   @answers = []
   while not @game.is_over() {
