@@ -24,6 +24,10 @@ pub type Outlook { exhibits: List<Exhibit>, public: Grid, own: Grid, worlds: Lis
 pub data Giveaway { matches: F64, credit: F64 }
 
 pub fn Outlook.new(view: View, edit rng: Rng) -> Outlook {
+  claim every pair in result.hunches() {
+    every paper in view.papers { paper.pair != pair }
+  }
+
   var worlds = List<World>()
   for _ in 0..world_count {
     worlds.push(world_of(view, deduction.imagine(view.evidence, edit rng)))
@@ -38,6 +42,10 @@ pub fn Outlook.new(view: View, edit rng: Rng) -> Outlook {
 }
 
 fn world_of(view: View, reading: Reading) -> World {
+  claim every pair in result.unpublished {
+    every paper in view.papers { paper.pair != pair }
+  }
+
   others = Scholar.all.filter(scholar => scholar != view.me).map(scholar => {
     theirs = view.studies.filter(study => study.scholar == scholar)
     imagined = theirs.map(study => imagined_clue(view.exhibits[study.fragment], reading))

@@ -1,5 +1,6 @@
 // How a computer scholar chooses a move.
 import random { Rng }
+import ./clues { is_forced }
 import ./game { Move, Study, View }
 import ./journal { Verdict }
 import ./outlook { Outlook }
@@ -18,13 +19,26 @@ pub data Decision { move: Move, giveaway: F64 = 0.0, is_holding_back: Bool = fal
 
 data Option { decision: Decision, value: F64 }
 
+// A rival never makes a move that would be refused, and one who takes no chances never guesses.
+spec fn may_choose(view: View, temper: Temper, move: Move) -> Bool {
+  match move {
+    :study(fragment) => not view.studies.has(Study { scholar: view.me, fragment })
+    :publish(pair) => (every paper in view.papers { paper.pair != pair })
+      and if temper.least_chance is none { is_forced(view.evidence, pair) }
+  }
+}
+
 // There has to be a move left to make, as there is in any game that isn't over.
 pub fn decide(view: View, temper: Temper, edit rng: Rng) -> Decision {
+  claim may_choose(view, temper, result.move)
+
   outlook = Outlook(view, edit rng)
   proven = view.provable()
   var options = proven.map(pair => claim_option(outlook, temper, pair))
   if temper.least_chance is some(least) {
     for pair in outlook.hunches() {
+      invariant every option in options { may_choose(view, temper, option.decision.move) }
+
       if outlook.chance_of(pair) >= least and not proven.has(pair) {
         options.push(claim_option(outlook, temper, pair))
       }
@@ -33,11 +47,14 @@ pub fn decide(view: View, temper: Temper, edit rng: Rng) -> Decision {
 
   has_news = proven.any(pair => outlook.credit(pair) > F64(Verdict.footnote.credit))
   for fragment in view.unstudied() {
+    invariant every option in options { may_choose(view, temper, option.decision.move) }
+
     decision = Decision { move: :study(fragment), is_holding_back: has_news }
     options.push(Option { decision, value: study_value(outlook, fragment) })
   }
 
   rng.shuffle(edit options)  // This breaks ties.
+  prove every option in options { may_choose(view, temper, option.decision.move) }
 
   // The fragments force every match, so whoever has studied them all has something to publish.
   best = options.max_by(option => option.value) else panic("there's no move left")
@@ -45,6 +62,8 @@ pub fn decide(view: View, temper: Temper, edit rng: Rng) -> Decision {
 }
 
 fn claim_option(outlook: Outlook, temper: Temper, pair: Match) -> Option {
+  claim result.decision.move == :publish(pair)
+
   urgency = 1.0 + outlook.chance_of_scoop(pair) / 2.0
   giveaway = outlook.giveaway(pair)
   Option {

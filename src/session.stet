@@ -26,7 +26,11 @@ table temper_of(scholar: Scholar) -> Temper? {
   :quill => rival.bold
 }
 
+pub spec fn Session.awaits_player(self) -> Bool { not @is_finished and @game.turn == :you }
+
 pub fn Session.new(seed: Int) -> Session uses nothing {
+  claim result.awaits_player()
+
   var carving = random.stream(seed, 0)
   Session { game: Game(Stone.carve(edit carving)), rng: random.stream(seed, 1) }
 }
@@ -37,10 +41,35 @@ pub fn Session.opening(self) -> Text uses nothing {
 }
 
 pub fn Session.respond(edit self, line: Str) -> Text uses nothing {
-  // The glossary, which shows the answer, comes only when the game is over or the player quits.
-  claim if @is_finished and not old @is_finished {
-    @game.is_over() or command.parse(line) returns :quit
+  proved require @awaits_player()
+  claim @is_finished or @awaits_player()
+  claim terminates
+
+  // A rival's move is the one that they chose from their own view of the game as it stood.
+  claim before Game.play(game, move) {
+    game.turn == :you
+      or (last rival.decide(seen, temper, _) returned decision
+        and seen == game.view(game.turn)
+        and temper == temper_of(game.turn)
+        and move == decision.move)
   }
+
+  // Nor can a secret reach them in their random numbers, which only their own decisions draw on.
+  claim before rival.decide(_, _, rng) {
+    (rival.decide never called and rng == old @rng)
+      or (last rival.decide(_, _, left) returned _ and rng == left)
+  }
+
+  claim (rival.decide never called and @rng == old @rng)
+    or (last rival.decide(_, _, left) returned _ and @rng == left)
+
+  // What they're reported to say is what they decided.
+  claim identical(@answers, old @answers) or every answer in @answers {
+    any rival.decide(_, _, _) returned decision { identical(decision, answer) }
+  }
+
+  // The glossary, which shows the answer, comes only when the game is over or the player quits.
+  claim if @is_finished { @game.is_over() or command.parse(line) returns :quit }
 
   view = @game.view(:you)
   if line.is_blank() { return pages.prompt(view) }
@@ -67,6 +96,7 @@ pub fn Session.finish(edit self) -> Text uses nothing {
 // the rivals said the same. Whatever else differs, the reply is the same, until the glossary.
 pub fn replies_keep_secrets(take a: Session, take b: Session, line: Str) -> ProofOnly<Bool>
     fails nothing {
+  proved require a.awaits_player() and b.awaits_player()
   claim result
 
   were_alike = look_alike(a, b)
@@ -82,9 +112,7 @@ pub proof fn openings_keep_secrets(a: Session, b: Session) {
   claim if look_alike(a, b) { a.opening() == b.opening() }
 }
 
-fn look_alike(a: Session, b: Session) -> Bool {
-  a.game.view(:you) == b.game.view(:you) and a.game.turn == b.game.turn
-}
+fn look_alike(a: Session, b: Session) -> Bool { a.game.view(:you) == b.game.view(:you) }
 
 // This names each thing that a rival may say, so that nothing else in a Decision can be printed.
 spec fn say_the_same(a: [Decision], b: [Decision]) -> Bool {
@@ -96,6 +124,7 @@ spec fn say_the_same(a: [Decision], b: [Decision]) -> Bool {
 }
 
 fn Session.answer_move(edit self, move: Move) -> Text {
+  claim if old @game.turn == :you { @is_finished or @game.turn == :you }
   claim if @is_finished and not old @is_finished { @game.is_over() }
   claim match (old @game).refusal(move) {
     some(reason) => result == report.refusal(reason)
@@ -111,6 +140,7 @@ fn Session.answer_move(edit self, move: Move) -> Text {
 
 // Makes the player's move and then the rivals', or fails with a Refusal.
 fn Session.play_round(edit self, move: Move) {
+  claim if fails { identical(self, old self) } else { @game.is_over() or @game.turn == :you }
   claim if fails reason {
     (old @game).refusal(move) == reason
   } else {
@@ -120,6 +150,12 @@ fn Session.play_round(edit self, move: Move) {
   @play(move)
   @answers = []
   while not @game.is_over() {
+    decreases match @game.turn {
+      :orlo => 2
+      :quill => 1
+      :you => 0
+    }
+
     temper = temper_of(@game.turn) else break
     decision = rival.decide(@game.view(@game.turn), temper, edit @rng)
     @play(decision.move) catch _ { panic("a rival chose a move that isn't allowed") }

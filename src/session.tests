@@ -76,3 +76,26 @@ test "after any moves, it's your turn or the game has ended" (seed: Int, attempt
     expect session.game.turn == :you
   }
 }
+
+test "the rivals play as they would if each had only their own view" (seed: Int) {
+  set_time_limit(120s)
+  var session = Session(seed), game = copy session.game, rng = random.stream(seed, 1)
+  while not game.is_over() {
+    // Studying first leaves the player with plenty that a rival could peek at.
+    view = game.view(:you)
+    move: Move = match view.unstudied().first() {
+      some(id) => :study(id)
+      none => :publish(view.provable()[0])
+    }
+
+    game.play(move)
+    for (scholar, temper) in [(Scholar.orlo, rival.guarded), (Scholar.quill, rival.bold)] {
+      if not game.is_over() {
+        game.play(rival.decide(game.view(scholar), temper, edit rng).move)
+      }
+    }
+
+    _ = session.answer_move(move)
+    expect session.game == game
+  }
+}
