@@ -92,18 +92,28 @@ pub fn Game.view(self, me: Scholar) -> View {
   }
 }
 
+// Whether the match is unpublished, and this scholar's evidence forces it.
+pub spec fn View.can_prove(self, pair: Match) -> Bool {
+  is_forced(@evidence, pair) and every paper in @papers { paper.pair != pair }
+}
+
 // The matches that this scholar could publish as proven.
 pub fn View.provable(self) -> List<Match> {
-  claim every pair: Match {
-    result.has(pair)
-      == (is_forced(@evidence, pair) and every paper in @papers { paper.pair != pair })
-  }
+  claim every pair: Match { result.has(pair) == @can_prove(pair) }
 
   deduction.forced_matches(@evidence).filter(pair => journal.paper_on(@papers, pair) is none)
 }
 
-// What this scholar can prove now and couldn't before, unless it's too late to publish it.
+// Whether this scholar can prove the match now and couldn't before, and may still publish it.
+pub spec fn View.has_gained(self, before: View, pair: Match) -> Bool {
+  @can_prove(pair)
+    and not before.can_prove(pair)
+    and not clues.settles(journal.public_evidence(@papers))
+}
+
 pub fn View.newly_provable(self, before: View) -> List<Match> {
+  claim every pair: Match { result.has(pair) == @has_gained(before, pair) }
+
   if deduction.is_conclusive(journal.public_evidence(@papers)) { return [] }
   known = before.provable()
   @provable().filter(pair => not known.has(pair))
@@ -163,9 +173,7 @@ pub fn Game.is_over(self) -> Bool {
 // Whether the scholar has a fragment left to study, or a proof to publish.
 pub spec fn View.has_sure_move(self) -> Bool {
   (any fragment in 0..stone.fragment_count { not @studies.has(Study { scholar: @me, fragment }) })
-    or (any pair: Match {
-      is_forced(@evidence, pair) and every paper in @papers { paper.pair != pair }
-    })
+    or (any pair: Match { @can_prove(pair) })
 }
 
 // While the game lasts, nobody is stuck or has to guess.

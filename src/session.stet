@@ -44,6 +44,7 @@ pub fn Session.respond(edit self, line: Str) -> Text uses nothing {
   proved require @awaits_player()
   claim @is_finished or @awaits_player()
   claim terminates
+  claim never uses Game.play except [Session.play]
 
   // A rival's move is the one that they chose from their own view of the game as it stood.
   claim before Game.play(game, move) {
@@ -165,10 +166,27 @@ fn Session.play_round(edit self, move: Move) {
 
 // Makes a move, and notes what it gave away.
 fn Session.play(edit self, move: Move) {
+  claim if succeeds and move is :publish(pair) {
+    @unlocked.get(pair) == unlocked_between(old @game, @game).size
+  }
+
+  claim every pair: Match {
+    if fails or move != :publish(pair) { @unlocked.get(pair) == (old @unlocked).get(pair) }
+  }
+
   before = @game
   @game.play(move)
-  :publish(pair) = move else return
+  if move is :publish(pair) { @unlocked[pair] = unlocked_between(before, @game).size }
+}
+
+// The matches that a paper newly let anyone but its author prove, in time to publish them.
+fn unlocked_between(before: Game, after: Game) -> Set<Match> {
+  claim every pair: Match {
+    result.has(pair) == any scholar: Scholar {
+      scholar != before.turn and after.view(scholar).has_gained(before.view(scholar), pair)
+    }
+  }
+
   others = Scholar.all.filter(scholar => scholar != before.turn)
-  unlocked = others.flat_map(scholar => @game.view(scholar).newly_provable(before.view(scholar)))
-  @unlocked[pair] = Set.of(unlocked).size
+  Set.of(others.flat_map(scholar => after.view(scholar).newly_provable(before.view(scholar))))
 }
