@@ -2,12 +2,14 @@
 """Plays whole games against the built program, $PROGRAM, answering each prompt as it comes."""
 import itertools
 import os
+import random
 import re
 import signal
 import subprocess
 
+from referee import SCRIPTS, Referee
+
 PROGRAM = os.environ["PROGRAM"]
-SCRIPTS = ["ba do ke li mu ra so".split(), r"<> ## /\ == >> |+ ::".split(), "AX EZ IV OK UL YR ET".split()]
 signal.alarm(120)  # A reply that's stuck in a buffer would otherwise hang the test.
 
 
@@ -34,11 +36,25 @@ def play_by_hints(seed):
     return "".join(lines)
 
 
+def play_commands(seed, commands):
+    typed = "\n".join(commands)
+    return subprocess.run([PROGRAM, "--seed", str(seed)], input=typed, capture_output=True, text=True, check=True).stdout
+
+
+def every_claim():
+    return [f"publish {a} {b}" for pair in itertools.combinations(SCRIPTS, 2) for a, b in itertools.product(*pair)]
+
+
 def play_by_guessing(seed):
     """Claims every possible match in turn, which makes for a long game."""
-    pairs = [pair for a, b in itertools.combinations(SCRIPTS, 2) for pair in itertools.product(a, b)]
-    commands = "".join(f"publish {a} {b}\n" for a, b in pairs)
-    return subprocess.run([PROGRAM, "--seed", str(seed)], input=commands, capture_output=True, text=True, check=True).stdout
+    return play_commands(seed, every_claim())
+
+
+def play_at_random(seed):
+    """Mixes studies with guesses, and repeats some of each."""
+    commands = every_claim() * 2 + [f"study {number}" for number in range(1, 13)] * 25
+    random.Random(seed).shuffle(commands)
+    return play_commands(seed, commands)
 
 
 def check(transcript):
@@ -55,10 +71,12 @@ def check(transcript):
     totals = [f"{name} {sum(int(row[3]) for row in rows if row[1] == name)}" for name in ["You", "Dr. Orlo", "Prof. Quill"]]
     assert f"Final credit: {', '.join(totals)}." in glossary
     assert max(len(line) for line in transcript.splitlines()) <= 80
+    Referee(transcript).check()
     return transcript
 
 
-transcripts = [check(play(seed)) for seed in range(12) for play in (play_by_hints, play_by_guessing)]
+players = [play_by_hints, play_by_guessing, play_at_random]
+transcripts = [check(play(seed)) for seed in range(12) for play in players]
 assert any(re.search(r"Quill publishes .* as a conjecture", text) for text in transcripts)
 assert any("into a drawer" in text for text in transcripts)
 

@@ -1,0 +1,194 @@
+"""Works out from README.md's rules what a game should have printed, with a solver of its own.
+
+It takes the fragments' faces from the opening, the answer from the glossary and the moves from
+their announcements. The rest of each line has to follow, apart from the estimates.
+"""
+import functools
+import itertools
+import re
+
+SCRIPTS = ["ba do ke li mu ra so".split(), r"<> ## /\ == >> |+ ::".split(), "AX EZ IV OK UL YR ET".split()]
+SCRIPT_NAMES = ["River", "Wedge", "Tower"]
+SCHOLARS = ["You", "Dr. Orlo", "Prof. Quill"]
+VERDICTS = {2: "link", 5: "breakthrough", 1: "footnote", -3: "wrong"}
+
+
+# A word is a sign from each script. A clue (one, other, is_same) has two sets of signs. If is_same,
+# a word has a sign in both or in neither, and otherwise no word has a sign in both.
+def fits(word, clue):
+    one, other, is_same = clue
+    in_one, in_other = not one.isdisjoint(word), not other.isdisjoint(word)
+    return in_one == in_other if is_same else not (in_one and in_other)
+
+
+def find_reading(words, signs):
+    """Chooses from these words so as to use each sign once, or returns None."""
+    if not signs:
+        return []
+    for word in min(([word for word in words if sign in word] for sign in signs), key=len):
+        rest = find_reading([other for other in words if set(word).isdisjoint(other)], signs - set(word))
+        if rest is not None:
+            return [word] + rest
+    return None
+
+
+def matches_in(reading):
+    return {match for word in reading for match in itertools.combinations(word, 2)}
+
+
+@functools.cache
+def forced(evidence):
+    signs = set(itertools.chain(*SCRIPTS))
+    words = [word for word in itertools.product(*SCRIPTS) if all(fits(word, clue) for clue in evidence)]
+    matches = matches_in(find_reading(words, signs))
+    for a, b in sorted(matches):
+        if (a, b) in matches:
+            if other := find_reading([word for word in words if not (a in word and b in word)], signs):
+                matches &= matches_in(other)
+    return frozenset(matches)
+
+
+def count_of(count, noun):
+    return f"{count} {noun}" + ("" if count == 1 else "es")
+
+
+class Referee:
+    def __init__(self, transcript):
+        play, glossary = transcript.split("THE GLOSSARY\n")
+        self.lines = play[play.index("-- Round 1:"):].splitlines()
+        self.faces = re.findall(r"^ +\d+ +(.+?) +\((\w+)\)$", play, re.M)
+        table, self.ending = glossary.split("\n\nTHE STONE READS\n")
+        self.rows = [re.split(r"  +", row.strip()) for row in table.splitlines()[1:]]
+
+        # Each word has three rows, and its noun heads the first.
+        self.word_of, self.noun_of = {}, {}
+        for at in range(0, 21, 3):
+            noun = self.rows[at].pop(0)
+            word = {sign for row in self.rows[at:at + 3] for sign in row[0].split(" means ")}
+            assert all(len(word & set(script)) == 1 for script in SCRIPTS), word
+            for sign in word:
+                self.word_of[sign], self.noun_of[sign] = word, noun
+        assert len(self.word_of) == 21 and len(self.faces) == 12
+        if self.rows[21:]:
+            assert self.rows[21].pop(0) == "(errata)"
+
+        self.journal = frozenset()
+        self.fragments = {name: frozenset() for name in SCHOLARS}
+        self.totals = {name: 0 for name in SCHOLARS}
+        self.papers = {}  # The row that the glossary should have for each match that was claimed.
+
+    def expect(self, line):
+        assert self.lines[0] == line, f"expected {line!r}, but got {self.lines[0]!r}"
+        self.lines.pop(0)
+
+    def take(self, pattern):
+        if found := re.fullmatch(pattern, self.lines[0]):
+            self.lines.pop(0)
+        return found
+
+    def is_over(self):
+        return len(forced(self.journal)) == 21
+
+    def provable(self, name):
+        return forced(self.journal | self.fragments[name]) - self.papers.keys()
+
+    def price(self, match):
+        word = self.word_of[match[0]]
+        if match[1] not in word:
+            return -3
+        if match in forced(self.journal):
+            return 1
+        return 5 if any(a in word for a, _ in forced(self.journal)) else 2
+
+    def scores(self):
+        return ", ".join(f"{name} {total}" for name, total in self.totals.items())
+
+    def check(self):
+        for move in itertools.count():
+            name = SCHOLARS[move % 3]
+            if name == "You":
+                self.check_prompt(move // 3 + 1)
+            if study := re.search(r"(?:study|studies) fragment (\d+)", self.lines[0]):
+                self.check_study(name, int(study[1]))
+            else:
+                self.check_paper(name, re.search(r"that (..) means (..)", self.lines[0]).groups())
+            if self.is_over():
+                break
+            if name == "Prof. Quill":
+                self.expect("")
+        assert self.lines == ["", "With that, the journal settles every sign.", ""], self.lines
+        self.check_glossary()
+
+    def check_prompt(self, round_number):
+        provable = self.provable("You")
+        news = f"You could prove {count_of(len(provable), 'unpublished match')}."
+        self.expect(f"-- Round {round_number}: {self.scores()} --")
+        self.expect((news if provable else "You can't prove anything new yet.") + " Your move?")
+        if self.take(r"  You can prove  .*"):
+            hinted = set()
+            while row := self.take(r"  (..) means (..) +(\+\d) +about \d+\.\d +\d+% likely"):
+                hinted.add(((row[1], row[2]), int(row[3])))
+            assert hinted == {(match, self.price(match)) for match in provable}, hinted
+        elif self.take(r"Nothing new is forced yet\. Fragment \d+ looks the most telling\."):
+            assert not provable
+        while self.take(
+            r"That has already been refuted\.|You've studied that one\. Type fragments to see it again\."
+            r"|(You|Dr\. Orlo|Prof\. Quill) published that already, and only the first claim counts\."
+        ):
+            pass
+
+    def check_study(self, name, number):
+        face, script_name = self.faces[number - 1]
+        script = SCRIPTS[SCRIPT_NAMES.index(script_name)]
+        crusted = [sign for sign in script if not self.word_of[sign].isdisjoint(face.split())]
+        if name == "You":
+            self.expect(f"You study fragment {number}:  {face}  has the same words as  {' '.join(crusted)}")
+        else:
+            is_holding_back = any(self.price(match) > 1 for match in self.provable(name))
+            aside = " slips a finished paper into a drawer, and" if is_holding_back else ""
+            self.expect(f"{name}{aside} studies fragment {number}.")
+        clue = (frozenset(face.split()), frozenset(crusted), True)
+        assert clue not in self.fragments[name]
+        self.fragments[name] |= {clue}
+
+    def check_paper(self, name, match):
+        assert match not in self.papers
+        before = {scholar: self.provable(scholar) for scholar in SCHOLARS}
+        is_proven, credit, text = match in before[name], self.price(match), " means ".join(match)
+        if name == "You":
+            self.expect(f"You publish that {text}, {'and your evidence proves it' if is_proven else 'as a conjecture'}.")
+        else:
+            assert is_proven or name == "Prof. Quill"
+            self.expect(f"{name} publishes that {text}, {'and calls it proven' if is_proven else 'as a conjecture'}.")
+            assert self.take(
+                r'  "(I doubt this helps either of you|By my estimate this gives away \d+ match(es)?\. So be it)\."'
+            )
+        self.expect({
+            2: "  A new link: +2.",
+            5: f"  A breakthrough: +5. The word is read at last, and it's \"{self.noun_of[match[0]]}\".",
+            1: "  A footnote, since the journal implied it: +1.",
+            -3: "  Wrong: -3. Now everyone knows that those signs differ.",
+        }[credit])
+
+        self.totals[name] += credit
+        self.journal |= {(frozenset(match[:1]), frozenset(match[1:]), credit > 0)}
+        self.papers[match] = [text, name, "proven" if is_proven else "conjecture", f"{credit:+} {VERDICTS[credit]}"]
+        if self.is_over():
+            return
+        gains = {other: self.provable(other) - before[other] for other in SCHOLARS if other != name}
+        if gains.get("You"):
+            self.expect(f"  That unlocks {count_of(len(gains['You']), 'match')} for you!")
+        if unlocked := set().union(*gains.values()):
+            self.papers[match].append(str(len(unlocked)))
+
+    def check_glossary(self):
+        unclaimed = [[" means ".join(match), "nobody"] for match in forced(self.journal) - self.papers.keys()]
+        expected = list(self.papers.values()) + unclaimed
+        assert sorted(self.rows) == sorted(expected), [row for row in expected if row not in self.rows]
+
+        leaders = [name for name in SCHOLARS if self.totals[name] == max(self.totals.values())]
+        if len(leaders) > 1:
+            result = " and ".join(leaders) + " share the honor."
+        else:
+            result = "You win." if leaders == ["You"] else f"{leaders[0]} wins,"
+        assert f"Final credit: {self.scores()}.\n{result}" in self.ending, self.ending
