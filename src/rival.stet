@@ -1,8 +1,9 @@
 // How a computer scholar chooses a move.
 import random { Rng }
 import ./clues { is_forced }
+import ./deduction
 import ./game { Move, Study, View }
-import ./journal { Verdict }
+import ./journal
 import ./outlook { Outlook }
 import ./signs { Match }
 import ./stone { FragmentId }
@@ -45,7 +46,7 @@ pub fn decide(view: View, temper: Temper, edit rng: Rng) -> Decision {
     }
   }
 
-  has_news = proven.any(pair => outlook.credit(pair) > F64(Verdict.footnote.credit))
+  has_news = has_more_than_footnotes(view, proven)
   for fragment in view.unstudied() {
     invariant every option in options { may_choose(view, temper, option.decision.move) }
 
@@ -59,6 +60,12 @@ pub fn decide(view: View, temper: Temper, edit rng: Rng) -> Decision {
   // The fragments force every match, so whoever has studied them all has something to publish.
   best = options.max_by(option => option.value) else panic("there's no move left")
   best.decision
+}
+
+// The player is told this as a fact, so it isn't left to an estimate.
+fn has_more_than_footnotes(view: View, proven: [Match]) -> Bool {
+  public = journal.public_evidence(view.papers)
+  proven.any(pair => not deduction.forces(public, pair))
 }
 
 fn claim_option(outlook: Outlook, temper: Temper, pair: Match) -> Option {

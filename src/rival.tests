@@ -1,5 +1,6 @@
 import ./game { Game }
 import ./helpers { line, new_game, pair, parallel }
+import ./journal { Paper }
 import ./stone { Exhibit }
 
 // Dr. Orlo can prove do ##, ba == and ke <>, and you've studied every fragment with these faces.
@@ -40,4 +41,29 @@ test "rivals finish every game, and the guarded one proves all it publishes" (se
   }
 
   expect game.papers.all(paper => paper.author != :orlo or paper.is_proven)
+}
+
+test "a footnote that takes a search to prove isn't called a held-back paper" {
+  // Wrong claims leave <> and ## to ba and do, so the journal alone forces ke ==.
+  var wrong: List<Match> = [pair("ba", "=="), pair("do", "==")]
+  for glyph in ["/\\", ">>", "|+", "::"] {
+    for river in ["ba", "do", "ke"] { wrong.push(pair(river, glyph)) }
+  }
+
+  // You can match == to Tower, so Dr. Orlo would rather not publish it.
+  var faces: List<Text> = ["== ::", "== >>"]
+  faces.grow_to(stone.fragment_count, "<> ##")
+  papers =
+    wrong.map(claimed => Paper { author: :you, pair: claimed, verdict: :wrong, is_proven: false })
+  view = View {
+    me: :orlo,
+    exhibits: faces.map(face => Exhibit { face: line(face), crusted_script: 2 }),
+    studies: [0, 1].map(fragment => Study { scholar: :you, fragment }),
+    papers,
+    evidence: journal.public_evidence(papers),
+  }
+
+  var rng = random.new(1)
+  expect view.provable() == [pair("ke", "==")]
+  expect decide(view, guarded, edit rng) is Decision { move: :study(_), is_holding_back: false, .. }
 }
