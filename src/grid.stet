@@ -3,7 +3,7 @@
 part proofs/grid
 
 import ./clues { Clue, Line, agrees, fits }
-import ./reading { Reading, Word }
+import ./reading { Reading }
 import ./signs { Match, Place, Script, Sign, word_count }
 
 // Whether a sign may mean the same as each sign of each script.
@@ -41,6 +41,32 @@ pub spec fn Grid.is_linked(self, a: Sign, b: Sign, script: Script) -> Bool {
 pub spec fn Grid.is_only_candidate(self, sign: Sign, only: Sign) -> Bool {
   every place in 0..word_count {
     @is_open(sign, Sign { script: only.script, place }) == (place == only.place)
+  }
+}
+
+// Whether all the sign's candidates in a script are crossed out, except perhaps this one.
+pub spec fn Grid.has_no_other(self, sign: Sign, candidate: Sign) -> Bool {
+  every other: Sign {
+    if other.script == candidate.script and @is_open(sign, other) { other == candidate }
+  }
+}
+
+// Whether no sign that's on one line may mean a sign that's missing from the other.
+pub spec fn Grid.has_compared(self, a: Line, b: Line) -> Bool {
+  every x: Sign, y: Sign {
+    if x.script == a.script and y.script == b.script and @is_open(x, y) {
+      a.has[x.place] == b.has[y.place]
+    }
+  }
+}
+
+// Whether all that the clue rules out by itself is crossed out.
+pub spec fn Grid.has_noted(self, clue: Clue) -> Bool {
+  match clue {
+    :parallel(a, b) => @has_compared(a, b)
+    :confirmed(pair) =>
+      @has_no_other(pair.first, pair.second) and @has_no_other(pair.second, pair.first)
+    :refuted(pair) => not @is_open(pair.first, pair.second)
   }
 }
 
@@ -123,49 +149,34 @@ pub fn Grid.only_candidate(self, sign: Sign, script: Script) -> Sign? {
     found = place
   }
 
-  Sign { script, place: try found }
+  only = Sign { script, place: try found }
+  prove @has_no_other(sign, only)
+  prove every reading: Reading {
+    if @allows(reading) { reading.word(sign) == reading.word(only) }
+  } by {
+    last_candidate_matches(self, reading, sign, only)
+  }
+
+  only
 }
 
 pub fn Grid.note(edit self, clue: Clue) {
-  claim if clue is :refuted(pair) { not @is_open(pair.first, pair.second) }
-  claim if clue is :confirmed(pair) {
-    every other: Sign {
-      if other.script == pair.second.script and @is_open(pair.first, other) { other == pair.second }
-    }
-      and every other: Sign {
-        if other.script == pair.first.script and @is_open(pair.second, other) {
-          other == pair.first
-        }
-      }
-  }
-
-  claim @is_within(old self)
+  claim @is_within(old self) and @has_noted(clue)
   claim every reading: Reading {
     @allows(reading) == ((old self).allows(reading) and agrees(reading, clue))
   }
 
   match clue {
-    :parallel(a, b) => {
-      @compare(a, b)
-      prove every reading: Reading {
-        if @allows(reading) { clues.have_same_words(reading, a, b) }
-      } by {
-        prove every word in 0..word_count {
-          a.has[reading.sign(a.script, word).place] == b.has[reading.sign(b.script, word).place]
-        } by {
-          allows_word(self, reading, word, a.script, b.script)
-        }
-      }
-    }
-    :confirmed(pair) => {
-      @join(pair.first, pair.second)
-      prove every reading: Reading {
-        if @allows(reading) { reading.has(pair) }
-      } by {
-        allows_word(self, reading, reading.word(pair.first), pair.first.script, pair.second.script)
-      }
-    }
+    :parallel(a, b) => @compare(a, b)
+    :confirmed(pair) => @join(pair.first, pair.second)
     :refuted(pair) => @cross_out(pair.first, pair.second)
+  }
+
+  proof wider_grid_allows(self, old self)
+  prove every reading: Reading {
+    if @allows(reading) { agrees(reading, clue) }
+  } by {
+    noted_clue_agrees(self, reading, clue)
   }
 }
 
@@ -186,13 +197,7 @@ fn Grid.cross_out(edit self, a: Sign, b: Sign) {
 // If a and b mean the same, neither can mean another sign of its counterpart's script.
 fn Grid.join(edit self, a: Sign, b: Sign) {
   claim @is_within(old self)
-  claim every other: Sign {
-    if other.script == b.script and @is_open(a, other) { other == b }
-  }
-
-  claim every other: Sign {
-    if other.script == a.script and @is_open(b, other) { other == a }
-  }
+  claim @has_no_other(a, b) and @has_no_other(b, a)
 
   claim every reading: Reading {
     if (old self).allows(reading) and reading.word(a) == reading.word(b) { @allows(reading) }
@@ -207,11 +212,7 @@ fn Grid.join(edit self, a: Sign, b: Sign) {
 // A sign that's on one line can't mean a sign that's missing from the other.
 fn Grid.compare(edit self, a: Line, b: Line) {
   claim @is_within(old self)
-  claim every x: Sign, y: Sign {
-    if x.script == a.script and y.script == b.script and @is_open(x, y) {
-      a.has[x.place] == b.has[y.place]
-    }
-  }
+  claim @has_compared(a, b)
 
   claim every reading: Reading {
     if (old self).allows(reading) and clues.have_same_words(reading, a, b) { @allows(reading) }
@@ -325,6 +326,12 @@ fn Grid.has_link(self, a: Sign, b: Sign, script: Script) -> Bool {
   claim result == @is_linked(a, b, script)
   claim every reading: Reading {
     if @allows(reading) and reading.word(a) == reading.word(b) { result }
+  }
+
+  prove every reading: Reading {
+    if @allows(reading) and reading.word(a) == reading.word(b) { @is_linked(a, b, script) }
+  } by {
+    match_is_linked(self, reading, a, b, script)
   }
 
   for place in 0..word_count {

@@ -166,6 +166,7 @@ fn Session.play_round(edit self, move: Move) {
 
 // Makes a move, and notes what it gave away.
 fn Session.play(edit self, move: Move) {
+  claim if succeeds { @game.turn == (old @game.turn).next() }
   claim if succeeds and move is :publish(pair) {
     @unlocked.get(pair) == unlocked_between(old @game, @game).size
   }

@@ -18,11 +18,52 @@ proof fn allows_pair(grid: Grid, reading: Reading, a: Sign, b: Sign) {
   claim if grid.allows(reading) and reading.word(a) == reading.word(b) { grid.is_open(a, b) }
 }
 
-// A grid that allows a reading leaves each word's signs open to each other.
-proof fn allows_word(grid: Grid, reading: Reading, word: Word, a: Script, b: Script) {
-  claim if grid.allows(reading) { grid.is_open(reading.sign(a, word), reading.sign(b, word)) }
+proof fn last_candidate_matches(grid: Grid, reading: Reading, sign: Sign, candidate: Sign) {
+  require grid.allows(reading), grid.has_no_other(sign, candidate)
+  claim reading.word(sign) == reading.word(candidate)
 
-  allows_pair(grid, reading, reading.sign(a, word), reading.sign(b, word))
+  allows_pair(grid, reading, sign, reading.counterpart(sign, candidate.script))
+}
+
+proof fn match_is_linked(grid: Grid, reading: Reading, a: Sign, b: Sign, script: Script) {
+  require grid.allows(reading), reading.word(a) == reading.word(b)
+  claim grid.is_linked(a, b, script)
+
+  spec link = Sign { script, place: reading.counterpart(a, script).place }
+  allows_pair(grid, reading, a, link)
+  allows_pair(grid, reading, b, link)
+}
+
+proof fn compared_signs_agree(grid: Grid, reading: Reading, a: Line, b: Line, x: Sign, y: Sign) {
+  require grid.allows(reading), grid.has_compared(a, b)
+  require x.script == a.script, y.script == b.script, reading.word(x) == reading.word(y)
+  claim a.has[x.place] == b.has[y.place]
+
+  allows_pair(grid, reading, x, y)
+}
+
+proof fn noted_clue_agrees(grid: Grid, reading: Reading, clue: Clue) {
+  require grid.allows(reading), grid.has_noted(clue)
+  claim agrees(reading, clue)
+
+  match clue {
+    :parallel(a, b) => {
+      prove every word in 0..word_count {
+        a.has[reading.sign(a.script, word).place] == b.has[reading.sign(b.script, word).place]
+      } by {
+        compared_signs_agree(
+          grid,
+          reading,
+          a,
+          b,
+          reading.sign(a.script, word),
+          reading.sign(b.script, word),
+        )
+      }
+    }
+    :confirmed(pair) => last_candidate_matches(grid, reading, pair.first, pair.second)
+    :refuted(pair) => allows_pair(grid, reading, pair.first, pair.second)
+  }
 }
 
 const sign_count = 3 * word_count
