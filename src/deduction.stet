@@ -24,7 +24,6 @@ pub fn forced_matches(evidence: [Clue]) -> List<Match> {
   reading = imagine(evidence, edit rng)
   forced = reading.matches().filter(pair => forces(evidence, pair))
   prove if forced.size == 3 * word_count { settles(evidence) } by {
-    prove every pair in reading.matches() { forces(evidence, pair) }
     one_reading_settles(evidence, reading)
   }
 
@@ -56,21 +55,19 @@ fn search(take grid: Grid, edit rng: Rng) -> Reading? {
 
   grid.follow_chains()
   proof grids.narrowing_closes_cells(grid, old grid)
-  proof grids.wider_grid_allows(grid, old grid)
   (sign, script) = tightest_choice(grid) else return read_off(grid)
   candidate = try rng.choice(grid.candidates(sign, script))
   guess = Match.between(sign, candidate) else panic("a sign is settled in its own script")
 
   var with_guess = grid
   with_guess.note(:confirmed(guess))
+
+  // The sign had another candidate, so the guess has crossed something out.
   prove not grid.is_only_candidate(sign, candidate)
   prove with_guess != grid
-  proof grids.narrowing_closes_cells(with_guess, grid)
   if search(with_guess, edit rng) is some(reading) { return reading }
 
-  spec unguessed = grid
   grid.note(:refuted(guess))
-  proof grids.narrowing_closes_cells(grid, unguessed)
   search(grid, edit rng)
 }
 
@@ -108,12 +105,6 @@ fn read_off(grid: Grid) -> Reading {
 
   var reading = Reading.in_order()
   for script in 1..3 {
-    invariant every done: Sign {
-      if done.script < script {
-        grid.is_open(done, Sign { script: 0, place: reading.word(done) })
-      }
-    }
-
     for place in 0..word_count {
       invariant every done: Sign {
         if done.script < script or (done.script == script and done.place < place) {

@@ -189,8 +189,6 @@ pub proof fn nobody_has_to_guess(game: Game, me: Scholar) {
       }
     } by {
       all_fragments_force(game, me, pair)
-      unforced_is_unpublished(game, pair)
-      prove is_forced(view.evidence, pair)
     }
   }
 }
@@ -298,11 +296,7 @@ fn Game.judge(self, pair: Match) -> Verdict {
 
   if not @stone.truth.has(pair) { return :wrong }
   public = journal.public_evidence(@papers)
-  prove fits(@stone.truth, public)
   spec word_matches = @stone.truth.matches_for(@stone.truth.word(pair.first))
-  prove every other: Match {
-    if is_forced(public, other) { @stone.truth.has(other) }
-  }
 
   prove (any other in word_matches { is_forced(public, other) }) == any other: Match {
     @stone.truth.word(other.first) == @stone.truth.word(pair.first) and is_forced(public, other)

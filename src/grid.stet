@@ -117,14 +117,8 @@ pub fn Grid.candidate_count(self, sign: Sign, script: Script) -> Int {
   claim (result == 1) == (@only_candidate(sign, script) is not none)
 
   row = @rows[sign.script][sign.place][script]
-  proof just_one(row)
-  prove every place in 0..word_count { row[place] == @is_open(sign, Sign { script, place }) }
   prove if row.count(is_open => is_open) == 1 { @only_candidate(sign, script) is not none } by {
-    if row.find(true) is some(place) {
-      prove every other in 0..word_count { row[other] == (other == place) }
-      prove @is_only_candidate(sign, Sign { script, place })
-      prove @only_candidate(sign, script) == Sign { script, place }
-    }
+    if row.find(true) is some(place) { prove @is_only_candidate(sign, Sign { script, place }) }
   }
 
   row.count(is_open => is_open)
@@ -172,7 +166,6 @@ pub fn Grid.note(edit self, clue: Clue) {
     :refuted(pair) => @cross_out(pair.first, pair.second)
   }
 
-  proof wider_grid_allows(self, old self)
   prove every reading: Reading {
     if @allows(reading) { agrees(reading, clue) }
   } by {
@@ -219,16 +212,6 @@ fn Grid.compare(edit self, a: Line, b: Line) {
   }
 
   for i in 0..word_count {
-    invariant every reading: Reading {
-      if (old self).allows(reading) and clues.have_same_words(reading, a, b) { @allows(reading) }
-    }
-
-    invariant every x: Sign, y: Sign {
-      if x.script == a.script and y.script == b.script and x.place < i and @is_open(x, y) {
-        a.has[x.place] == b.has[y.place]
-      }
-    }
-
     for j in 0..word_count {
       invariant every reading: Reading {
         if (old self).allows(reading) and clues.have_same_words(reading, a, b) { @allows(reading) }
@@ -266,13 +249,6 @@ pub fn Grid.follow_chains(edit self) {
 
     before = copy self
     for script in 0..3 {
-      invariant @is_within(before)
-      invariant every a: Sign, b: Sign {
-        if a.script == 1 and b.script == 2 and script > 1 and @is_open(a, b) {
-          before.is_linked(a, b, 0)
-        }
-      }
-
       for place in 0..word_count {
         invariant @is_within(before)
         invariant every a: Sign, b: Sign {

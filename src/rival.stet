@@ -38,8 +38,6 @@ pub fn decide(view: View, temper: Temper, edit rng: Rng) -> Decision {
   var options = proven.map(pair => claim_option(outlook, temper, pair))
   if temper.least_chance is some(least) {
     for pair in outlook.hunches() {
-      invariant every option in options { may_choose(view, temper, option.decision.move) }
-
       if outlook.chance_of(pair) >= least and not proven.has(pair) {
         options.push(claim_option(outlook, temper, pair))
       }
@@ -55,7 +53,6 @@ pub fn decide(view: View, temper: Temper, edit rng: Rng) -> Decision {
   }
 
   rng.shuffle(edit options)  // This breaks ties.
-  prove every option in options { may_choose(view, temper, option.decision.move) }
 
   // The fragments force every match, so whoever has studied them all has something to publish.
   best = options.max_by(option => option.value) else panic("there's no move left")

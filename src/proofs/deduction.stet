@@ -30,18 +30,7 @@ proof fn river_joins(grid: Grid, a: Sign, b: Sign, river: Sign) {
   claim grid.is_open(a, b)
 
   spec wedge = if a.script == 1 { a } else { b }
-  spec tower = if a.script == 1 { b } else { a }
-  if a.script == b.script {
-    prove grid.only_candidate(river, a.script) is some(only) and only == a and only == b
-    prove grid.only_candidate(a, a.script) is some(only) and grid.is_open(a, only)
-  } else if a.script != 0 and b.script != 0 {
-    if grid.only_candidate(wedge, 2) is some(only) {
-      prove grid.is_open(wedge, only)
-      prove grid.is_linked(wedge, only, 0)
-      prove grid.only_candidate(wedge, 0) == river
-      prove grid.is_open(only, river)
-      prove grid.only_candidate(river, 2) == only
-      prove only == tower
-    }
+  if a.script != b.script and a.script != 0 and b.script != 0 {
+    if grid.only_candidate(wedge, 2) is some(only) { prove grid.is_linked(wedge, only, 0) }
   }
 }

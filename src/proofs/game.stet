@@ -13,16 +13,4 @@ proof fn all_fragments_force(game: Game, me: Scholar, pair: Match) {
   spec all = game.stone.fragments.map(fragment => fragment.clue())
   prove fits(game.stone.truth, all)
   prove is_forced(all, pair)
-  prove every id in 0..stone.fragment_count { game.evidence(me).has(all[id]) } by {
-    prove all[id] == game.stone.clue(id)
-  }
-
-  prove every reading: Reading {
-    if fits(reading, game.evidence(me)) { fits(reading, all) }
-  }
-}
-
-proof fn unforced_is_unpublished(game: Game, pair: Match) {
-  require game.stone.truth.has(pair), not is_forced(journal.public_evidence(game.papers), pair)
-  claim every paper in game.papers { paper.pair != pair }
 }

@@ -1,19 +1,6 @@
 // Lemmas about grids.
 part of grid
 
-proof fn just_one(row: [Bool; word_count]) {
-  claim (row.count(is_open => is_open) == 1) == any only in 0..word_count {
-    every place in 0..word_count { row[place] == (place == only) }
-  }
-}
-
-pub proof fn wider_grid_allows(narrower: Grid, wider: Grid) {
-  require narrower.is_within(wider)
-  claim every reading: Reading {
-    if narrower.allows(reading) { wider.allows(reading) }
-  }
-}
-
 proof fn allows_pair(grid: Grid, reading: Reading, a: Sign, b: Sign) {
   claim if grid.allows(reading) and reading.word(a) == reading.word(b) { grid.is_open(a, b) }
 }
@@ -38,8 +25,6 @@ proof fn compared_signs_agree(grid: Grid, reading: Reading, a: Line, b: Line, x:
   require grid.allows(reading), grid.has_compared(a, b)
   require x.script == a.script, y.script == b.script, reading.word(x) == reading.word(y)
   claim a.has[x.place] == b.has[y.place]
-
-  allows_pair(grid, reading, x, y)
 }
 
 proof fn noted_clue_agrees(grid: Grid, reading: Reading, clue: Clue) {
@@ -95,11 +80,6 @@ pub proof fn narrowing_closes_cells(narrower: Grid, wider: Grid) {
     if narrower.is_open(a, b) != wider.is_open(a, b) { narrower.open_cells() < wider.open_cells() }
   } by {
     spec cell = (a.script * word_count + a.place) * sign_count + b.script * word_count + b.place
-    prove sign_at(cell / sign_count) == a and sign_at(cell % sign_count) == b
-    prove wider.is_open_at(cell) and not narrower.is_open_at(cell)
-    prove every other in 0..sign_count * sign_count {
-      if narrower.is_open_at(other) { wider.is_open_at(other) }
-    }
 
     fewer_open(narrower, wider, cell, sign_count * sign_count)
   }
