@@ -99,3 +99,17 @@ test "the rivals play as they would if each had only their own view" (seed: Int)
     expect session.game == game
   }
 }
+
+test "the journal lists each paper, and a refusal says why" {
+  expect session_after([]).respond("journal") == "Nothing has been published yet."
+
+  var session = session_after(["study 1", "study 2", "study 3", "publish ba ##"])
+  listing = session.respond("journal").lines().map(line => line.words().list().join(" "))
+  expect listing.size == session.game.papers.size
+  expect listing[..2]
+    == ["mu means AX Prof. Quill proven +2 link", "ba means ## You conjecture -3 wrong"]
+  expect session.respond("publish ba ##") == "That has already been refuted."
+  expect session.respond("publish mu AX")
+    == "Prof. Quill published that already, and only the first claim counts."
+  expect session.respond("study 2") == "You've studied that one. Type fragments to see it again."
+}
