@@ -22,6 +22,8 @@ SPEC.md is a brief, so these were decided here. The owner may want another answe
 - A mistyped command, a repeated study, or a claim that's already in the journal (right or wrong) costs nothing, and keeps the turn.
 - Your own claims are marked proven or conjecture by the same test as the rivals'. The mark doesn't change the credit.
 - Each prompt says how many unpublished matches you could prove, but not which. Hints are free, and don't change what the rivals do.
-- You're told when a rival holds back a match that's worth more than a footnote, and what they estimated when they publish. What your own papers unlocked is secret until the glossary.
+- You're told when a rival studies although they could prove a match that's worth more than a footnote. When they publish, you're told what they estimated, and how many matches it unlocks for you. What your own papers unlocked is secret until the glossary.
+- A breakthrough tells everyone its word's English.
+- The glossary's Unlocked counts the unpublished matches that a paper newly let someone other than its author prove, each once. The paper that ends the game unlocks none.
 - Scholars who tie for the most credit share the win.
 - The end of input is the same as `quit`: the glossary is shown, nobody wins, and the exit code is 0.

@@ -29,14 +29,30 @@ When the journal settles every sign, the glossary credits each discovery, you ge
 Before each move, a rival imagines readings that fit their own evidence, and works out what a claim would let the others prove from the fragments that they were seen to take. Dr. Orlo never guesses, and sits on a match that would give too much away. Prof. Quill publishes sooner, and sometimes risks a conjecture.
 
 ## What's proved
-- Each sign has exactly one counterpart in each other script, and both lines of every fragment have the same words.
-- While the game lasts, the first claim of a match is accepted, and no later one is. A claim in the journal earns credit if it's correct, and only then.
-- A claim is recorded as proven only if it holds in every reading that fits its author's evidence, which is just the journal and the fragments that they studied. So it's never wrong.
-- The view that a scholar is given doesn't depend on the answer, or on what's under a crust that they haven't cleaned, except through the journal.
+These cover every call that returns. Only the solver's search is also proved not to panic, apart from running out of stack.
 
-## What's only tested or checked
-- That every forced match is found. The solver is compared with trying every pairing, on stones where three words are given.
-- That a stone can be read without guessing. Each is checked as it's made, and thrown away if it can't.
-- How much a correct claim earns, the totals, the winner, and that games come to an end.
-- The rivals' estimates and choices, and that each is handed their own view.
-- All that's printed, including the word "proven". test/play.py plays whole games, and compares the glossary with what was announced.
+**The stone**
+- Each sign has exactly one counterpart in each other script, and both lines of every fragment have the same words.
+- Every stone can be read without guessing: its fragments force every match. That holds because each new stone is checked, and thrown away if they don't.
+- The solver calls a match forced if it holds in every reading that fits the evidence, and only then.
+
+**The race**
+- While the game lasts, a scholar's first study of a fragment and the first claim of a match are accepted, and no later one is. An accepted move is recorded for the scholar who made it, and the turn moves on. A refused one changes nothing.
+- A claim earns what the table above says. A scholar's total is the credit of their own papers, and the leaders are those with the most.
+- A claim is recorded as proven just when its author's evidence forces it, so a proven claim is never wrong. That evidence is the journal and the fragments that they studied.
+- The game is over just when the journal forces every match. Until then, each scholar has a fragment left to study or a match that they can prove.
+- No game has more than 183 moves. Working out a reply always comes to an end, and leaves it your turn unless the game has ended or you've quit.
+- A rival never chooses to repeat a study or a claim, and one who takes no chances publishes only what they can prove.
+- The count that's recorded as a paper's Unlocked is the number of unpublished matches that it newly let another scholar prove. It's 0 for the paper that ends the game.
+
+**Secrets**
+- The view that a scholar is given doesn't depend on the answer, or on what's under a crust that they haven't cleaned, except through the journal. A paper tells only its author, match, verdict and basis, and a breakthrough's noun.
+- Until the game ends or you quit, the opening and each reply depend only on your view, what you typed, and each rival's move, estimate and whether they're holding back. Those three do come from the rival's own evidence, so they can hint at it.
+- Each rival's move is the one that they chose from their own view of the game as it stood. The two draw on one stream of random numbers, which nothing else touches during play, though where one leaves it can depend on their own evidence.
+
+## What's only tested
+- That making a stone soon finds one that can be read, and that a fragment's lines spell out its verse.
+- That a rival always comes up with a move, which temper each has, how good their estimates and choices are, and when they're said to hold back.
+- Reading what you type, and that the program prints the replies and nothing more than the seed.
+- That the printed words are true to the record, including "proven", the hints, the winner and the glossary. test/play.py plays whole games against the built program. test/referee.py, which has a solver of its own, works out what each prompt, announcement, hinted price and glossary row should be. It takes the estimates as given.
+- That "forced", as the proofs define it, means what it should. It's compared with trying every pairing where three words are given, and with the referee's solver on whole games.
