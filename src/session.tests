@@ -32,6 +32,18 @@ test "a rival's paper comes with an estimate, and says what it unlocks for you" 
     """)
 }
 
+test "a rival's estimate counts a match that's new to you, though the other rival had it" {
+  // You study nothing, and Prof. Quill takes the fragments that Dr. Orlo took, so she can be sure.
+  var session = Session(7)
+  for line in ["publish ra ==", "publish do |+"] { _ = session.respond(line) }
+  expect session.respond("publish |+ ET").contains("""
+    Dr. Orlo publishes that == means EZ, and calls it proven.
+      "By my estimate this gives away 1 match. So be it."
+      A breakthrough: +5. The word is read at last, and it's "fox".
+      That unlocks 1 match for you!
+    """)
+}
+
 test "looking things up, a mistake or a refused move doesn't use the turn" {
   var session = session_after(["study 1", "study 2", "study 3"])
   var untouched = copy session
