@@ -1,3 +1,5 @@
+import ./outlook { Outlook }
+import ./signs { Sign, word_count }
 import ./stone { FragmentId }
 
 fn session_after(lines: [Str]) -> Session {
@@ -86,6 +88,37 @@ test "after any moves, it's your turn or the game has ended" (seed: Int, attempt
     expect session.is_finished == session.game.is_over()
     if session.is_finished { return }
     expect session.game.turn == :you
+  }
+}
+
+// A study, a true match or a blind guess. It may be a repeat.
+fn random_move(game: Game, edit rng: Rng) -> Move {
+  kind = rng.below(5)
+  if kind < 2 { return :study(rng.below(stone.fragment_count)) }
+  pair = game.stone.truth.matches()[rng.below(3 * word_count)]
+  if kind < 4 { return :publish(pair) }
+  :publish(Match { ..pair, second: Sign { ..pair.second, place: rng.below(word_count) } })
+}
+
+test "with the whole stone read, an estimate is what happens" (seed: Int) {
+  set_time_limit(120s)
+  var session = Session(seed), rng = random.new(seed)
+  while not session.game.is_over() {
+    game = session.game
+    move = random_move(game, edit rng)
+    if game.refusal(move) is not none { continue }
+    session.play(move)
+    :publish(pair) = move else continue
+
+    var view = game.view(game.turn)
+    view.evidence.append(game.stone.fragments.map(fragment => fragment.clue()))
+    estimates = Outlook(view, edit rng)
+    others = Scholar.all.filter(scholar => scholar != game.turn)
+    is_known_to_others = others.any(scholar => game.view(scholar).provable().has(pair))
+    expect estimates.giveaway(pair).matches == F64(session.unlocked[pair])
+    expect estimates.chance_of_scoop(pair) == if is_known_to_others { 1.0 } else { 0.0 }
+    expect session.game.papers.last() is some(paper)
+      and estimates.credit(pair) == F64(paper.verdict.credit)
   }
 }
 

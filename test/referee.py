@@ -1,7 +1,8 @@
 """Works out from README.md's rules what a game should have printed, with a solver of its own.
 
 It takes the fragments' faces from the opening, the answer from the glossary and the moves from
-their announcements. The rest of each line has to follow, apart from the estimates.
+their announcements. The rest of each line has to follow. So does an estimate, if whoever makes it
+knows all that the others have read.
 """
 import functools
 import itertools
@@ -48,6 +49,10 @@ def forced(evidence):
     return frozenset(matches)
 
 
+def clue_of(match, is_true):
+    return (frozenset(match[:1]), frozenset(match[1:]), is_true)
+
+
 def count_of(count, noun):
     return f"{count} {noun}" + ("" if count == 1 else "es")
 
@@ -92,6 +97,23 @@ class Referee:
     def provable(self, name):
         return forced(self.journal | self.fragments[name]) - self.papers.keys()
 
+    def is_sure_of_others(self, name):
+        own = self.fragments[name]
+        return len(forced(self.journal | own)) == 21 or all(read <= own for read in self.fragments.values())
+
+    def gains(self, author, match):
+        """What each other scholar could newly prove, if the match were published."""
+        journal = self.journal | {clue_of(match, self.price(match) > 0)}
+        if len(forced(journal)) == 21:
+            return {}
+        return {
+            other: forced(journal | self.fragments[other]) - self.papers.keys() - {match} - self.provable(other)
+            for other in SCHOLARS if other != author
+        }
+
+    def unlocked(self, author, match):
+        return len(set().union(*self.gains(author, match).values()))
+
     def price(self, match):
         word = self.word_of[match[0]]
         if match[1] not in word:
@@ -126,8 +148,12 @@ class Referee:
         self.expect((news if provable else "You can't prove anything new yet.") + " Your move?")
         if self.take(r"  You can prove  .*"):
             hinted = set()
-            while row := self.take(r"  (..) means (..) +(\+\d) +about \d+\.\d +\d+% likely"):
-                hinted.add(((row[1], row[2]), int(row[3])))
+            while row := self.take(r"  (..) means (..) +(\+\d) +about (\d+\.\d) +(\d+)% likely"):
+                match = (row[1], row[2])
+                hinted.add((match, int(row[3])))
+                if self.is_sure_of_others("You"):
+                    assert float(row[4]) == self.unlocked("You", match), row[0]
+                    assert int(row[5]) == 100 * any(match in self.provable(rival) for rival in SCHOLARS[1:]), row[0]
             assert hinted == {(match, self.price(match)) for match in provable}, hinted
         elif self.take(r"Nothing new is forced yet\. Fragment \d+ looks the most telling\."):
             assert not provable
@@ -153,16 +179,19 @@ class Referee:
 
     def check_paper(self, name, match):
         assert match not in self.papers
-        before = {scholar: self.provable(scholar) for scholar in SCHOLARS}
-        is_proven, credit, text = match in before[name], self.price(match), " means ".join(match)
+        is_proven, credit, text = match in self.provable(name), self.price(match), " means ".join(match)
+        gains, unlocked = self.gains(name, match), self.unlocked(name, match)
         if name == "You":
             self.expect(f"You publish that {text}, {'and your evidence proves it' if is_proven else 'as a conjecture'}.")
         else:
             assert is_proven or name == "Prof. Quill"
             self.expect(f"{name} publishes that {text}, {'and calls it proven' if is_proven else 'as a conjecture'}.")
-            assert self.take(
-                r'  "(I doubt this helps either of you|By my estimate this gives away \d+ match(es)?\. So be it)\."'
+            remark = self.take(
+                r'  "(?:I doubt this helps either of you|By my estimate this gives away (\d+) match(?:es)?\. So be it)\."'
             )
+            assert remark
+            if is_proven and self.is_sure_of_others(name):
+                assert int(remark[1] or 0) == unlocked, f"{name} on {text}, which unlocks {unlocked}:{remark[0]}"
         self.expect({
             2: "  A new link: +2.",
             5: f"  A breakthrough: +5. The word is read at last, and it's \"{self.noun_of[match[0]]}\".",
@@ -171,15 +200,12 @@ class Referee:
         }[credit])
 
         self.totals[name] += credit
-        self.journal |= {(frozenset(match[:1]), frozenset(match[1:]), credit > 0)}
+        self.journal |= {clue_of(match, credit > 0)}
         self.papers[match] = [text, name, "proven" if is_proven else "conjecture", f"{credit:+} {VERDICTS[credit]}"]
-        if self.is_over():
-            return
-        gains = {other: self.provable(other) - before[other] for other in SCHOLARS if other != name}
         if gains.get("You"):
             self.expect(f"  That unlocks {count_of(len(gains['You']), 'match')} for you!")
-        if unlocked := set().union(*gains.values()):
-            self.papers[match].append(str(len(unlocked)))
+        if unlocked:
+            self.papers[match].append(str(unlocked))
 
     def check_glossary(self):
         unclaimed = [[" means ".join(match), "nobody"] for match in forced(self.journal) - self.papers.keys()]
