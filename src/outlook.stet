@@ -86,6 +86,15 @@ fn World.best_offer(self, public: Grid, others: [Grid], pairs: [Match]) -> Int {
 
 fn can_prove(scholars: [Grid], pair: Match) -> Bool { scholars.any(grid => grid.pins(pair)) }
 
+// Whether anyone can prove the match who couldn't before, even if someone else already could.
+fn is_unlocked(pair: Match, before: [Grid], now: [Grid]) -> Bool {
+  for at, grid in now {
+    if grid.pins(pair) and not before[at].pins(pair) { return true }
+  }
+
+  false
+}
+
 fn average(total: Int) -> F64 { F64(total) / F64(world_count) }
 
 // What a claim can be expected to earn now.
@@ -116,7 +125,7 @@ pub fn Outlook.giveaway(self, pair: Match) -> Giveaway {
     informed = world.others.map(grid => after(grid, news))
     for word in 0..word_count {
       at_stake = world.reading.matches_for(word).filter(m => m != pair and world.unpublished.has(m))
-      matches += at_stake.count(m => can_prove(informed, m) and not can_prove(world.others, m))
+      matches += at_stake.count(m => is_unlocked(m, world.others, informed))
       credit += world.best_offer(public, informed, at_stake)
         - world.best_offer(@public, world.others, at_stake)
     }
