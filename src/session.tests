@@ -1,3 +1,4 @@
+import ./helpers
 import ./outlook { Outlook }
 import ./signs { Sign, word_count }
 import ./stone { FragmentId }
@@ -44,6 +45,27 @@ test "a rival's estimate counts a match that's new to you, though the other riva
       A breakthrough: +5. The word is read at last, and it's "fox".
       That unlocks 1 match for you!
     """)
+}
+
+test "a hint sees that a rival has a match which takes a search to prove" {
+  // Dr. Orlo takes the fragments that you take, so she can prove whatever you can.
+  var session = Session(3312)
+  moves: List<Move> = [
+    :study(2),
+    :study(2),
+    :publish(helpers.pair("::", "YR")),
+    :study(11),
+    :study(11),
+    :publish(helpers.pair("|+", "ET")),
+    :study(6),
+    :study(6),
+    :study(6),
+  ]
+
+  for move in moves { session.play(move) }
+  rows = session.respond("hint").lines()[1..].map(line => line.words().list().join(" "))
+  expect rows.sorted()
+    == ["## means IV +2 about 1.0 100% likely", `/\ means EZ +2 about 1.0 100% likely`]
 }
 
 test "looking things up, a mistake or a refused move doesn't use the turn" {
