@@ -23,6 +23,13 @@ pub spec fn Grid.allows(self, reading: Reading) -> Bool {
   }
 }
 
+// Whether every reading that the grid allows has this match.
+pub spec fn Grid.forces(self, pair: Match) -> Bool {
+  every reading: Reading {
+    if @allows(reading) { reading.has(pair) }
+  }
+}
+
 // Whether all that the other grid has crossed out is crossed out here too.
 pub spec fn Grid.is_within(self, other: Grid) -> Bool {
   every a: Sign, b: Sign {

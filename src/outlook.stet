@@ -3,7 +3,7 @@
 // The scholar imagines several readings that fit their own evidence. They saw which fragments the
 // others took, so in each of those worlds they can work out what the others would know.
 import random { Rng }
-import ./clues { Clue }
+import ./clues { Clue, agrees, fits, is_forced }
 import ./deduction
 import ./game { View }
 import ./grid { Grid }
@@ -60,13 +60,24 @@ fn imagined_clue(exhibit: Exhibit, reading: Reading) -> Clue {
   :parallel(exhibit.face, exhibit.face.translated(reading, exhibit.crusted_script))
 }
 
+// The estimates read what a scholar can prove off their grid, so it has to pin just that.
 fn worked_out(evidence: [Clue]) -> Grid {
+  claim every reading: Reading, pair: Match {
+    if fits(reading, evidence) { result.pins(pair) == is_forced(evidence, pair) }
+  }
+
   var grid = Grid.of(evidence)
   grid.follow_chains()
   grid
 }
 
 fn after(take grid: Grid, clue: Clue) -> Grid {
+  claim every reading: Reading, pair: Match {
+    if (old grid).allows(reading) and agrees(reading, clue) {
+      result.pins(pair) == result.forces(pair)
+    }
+  }
+
   grid.note(clue)
   grid.follow_chains()
   grid
