@@ -4,15 +4,13 @@ part proofs/deduction
 import random { Rng }
 import ./clues { Clue, fits, is_forced, settles }
 import ./grid as grids { Grid }
-import ./reading { Reading }
+import ./reading { Reading, Word }
 import ./signs { Match, Script, Sign, word_count }
 
 pub fn forces(evidence: [Clue], pair: Match) -> Bool {
   claim result == is_forced(evidence, pair)
 
-  var grid = Grid.of(evidence), rng = random.new(0)
-  grid.note(:refuted(pair))
-  search(grid, edit rng) is none
+  grid_forces(Grid.of(evidence), pair)
 }
 
 pub fn forced_matches(evidence: [Clue]) -> List<Match> {
@@ -41,6 +39,76 @@ pub fn imagine(evidence: [Clue], edit rng: Rng) -> Reading {
   claim fits(result, evidence)
 
   search(Grid.of(evidence), edit rng) else panic("the evidence contradicts itself")
+}
+
+// Leaves the grid pinning just the matches that it forces. `known` is any reading that it allows.
+pub fn pin_forced(edit grid: Grid, known: Reading) {
+  claim every reading: Reading { grid.allows(reading) == (old grid).allows(reading) }
+  claim every pair: Match {
+    if (old grid).allows(known) { grid.pins(pair) == grid.forces(pair) }
+  }
+
+  grid.follow_chains()
+  matches = known.matches()
+  for at, pair in matches {
+    invariant every reading: Reading { grid.allows(reading) == (old grid).allows(reading) }
+    invariant every done in matches[..at] {
+      if (old grid).allows(known) and (old grid).forces(done) {
+        grid.has_no_other(done.first, done.second)
+      }
+    }
+
+    // Chains seldom miss a match, so these quick tests spare nearly every search.
+    if grid.pins(pair)
+        or can_trade(grid, known, pair.first)
+        or can_trade(grid, known, pair.second) {
+      continue
+    }
+
+    if grid_forces(grid, pair) { grid.note(:confirmed(pair)) }
+  }
+
+  prove every pair: Match {
+    if (old grid).allows(known) and grid.forces(pair) { grid.pins(pair) }
+  } by {
+    prove (old grid).forces(pair) and matches.has(pair)
+    grids.last_candidate_is_pinned(grid, known, pair)
+  }
+}
+
+// Whether the grid would still allow the reading if this sign traded words with another.
+fn can_trade(grid: Grid, reading: Reading, sign: Sign) -> Bool {
+  claim every pair: Match {
+    if result and grid.allows(reading) and (pair.first == sign or pair.second == sign) {
+      not grid.forces(pair)
+    }
+  }
+
+  for place in 0..word_count {
+    other = Sign { script: sign.script, place }
+    if other != sign
+        and may_mean(grid, reading, sign, reading.word(other))
+        and may_mean(grid, reading, other, reading.word(sign)) {
+      proof trade_is_allowed(grid, reading, sign, other)
+      return true
+    }
+  }
+
+  false
+}
+
+// Whether the sign is open to both of the word's signs in the other scripts.
+fn may_mean(grid: Grid, reading: Reading, sign: Sign, word: Word) -> Bool {
+  grid.is_open(sign, reading.sign((sign.script + 1) % 3, word))
+    and grid.is_open(sign, reading.sign((sign.script + 2) % 3, word))
+}
+
+fn grid_forces(take grid: Grid, pair: Match) -> Bool {
+  claim result == (old grid).forces(pair)
+
+  var rng = random.new(0)
+  grid.note(:refuted(pair))
+  search(grid, edit rng) is none
 }
 
 fn search(take grid: Grid, edit rng: Rng) -> Reading? {

@@ -35,8 +35,8 @@ pub fn Outlook.new(view: View, edit rng: Rng) -> Outlook {
 
   Outlook {
     exhibits: view.exhibits,
-    public: worked_out(journal.public_evidence(view.papers)),
-    own: worked_out(view.evidence),
+    public: worked_out(journal.public_evidence(view.papers), worlds[0].reading),
+    own: worked_out(view.evidence, worlds[0].reading),
     worlds,
   }
 }
@@ -49,7 +49,7 @@ fn world_of(view: View, reading: Reading) -> World {
   others = Scholar.all.filter(scholar => scholar != view.me).map(scholar => {
     theirs = view.studies.filter(study => study.scholar == scholar)
     imagined = theirs.map(study => imagined_clue(view.exhibits[study.fragment], reading))
-    worked_out(journal.public_evidence(view.papers) + imagined)
+    worked_out(journal.public_evidence(view.papers) + imagined, reading)
   })
 
   unpublished = reading.matches().filter(pair => journal.paper_on(view.papers, pair) is none)
@@ -61,25 +61,25 @@ fn imagined_clue(exhibit: Exhibit, reading: Reading) -> Clue {
 }
 
 // The estimates read what a scholar can prove off their grid, so it has to pin just that.
-fn worked_out(evidence: [Clue]) -> Grid {
-  claim every reading: Reading, pair: Match {
+fn worked_out(evidence: [Clue], reading: Reading) -> Grid {
+  claim every pair: Match {
     if fits(reading, evidence) { result.pins(pair) == is_forced(evidence, pair) }
   }
 
   var grid = Grid.of(evidence)
-  grid.follow_chains()
+  deduction.pin_forced(edit grid, reading)
   grid
 }
 
-fn after(take grid: Grid, clue: Clue) -> Grid {
-  claim every reading: Reading, pair: Match {
-    if (old grid).allows(reading) and agrees(reading, clue) {
+fn World.after(self, take grid: Grid, clue: Clue) -> Grid {
+  claim every pair: Match {
+    if (old grid).allows(@reading) and agrees(@reading, clue) {
       result.pins(pair) == result.forces(pair)
     }
   }
 
   grid.note(clue)
-  grid.follow_chains()
+  deduction.pin_forced(edit grid, @reading)
   grid
 }
 
@@ -130,10 +130,10 @@ pub fn Outlook.giveaway(self, pair: Match) -> Giveaway {
   var matches = 0, credit = 0
   for world in @worlds {
     news: Clue = if world.reading.has(pair) { :confirmed(pair) } else { :refuted(pair) }
-    public = after(@public, news)
+    public = world.after(@public, news)
     if public.open_count() == 3 * word_count { continue }  // The game would end, so nobody gains.
 
-    informed = world.others.map(grid => after(grid, news))
+    informed = world.others.map(grid => world.after(grid, news))
     for word in 0..word_count {
       at_stake = world.reading.matches_for(word).filter(m => m != pair and world.unpublished.has(m))
       matches += at_stake.count(m => is_unlocked(m, world.others, informed))
@@ -151,7 +151,7 @@ pub data Prospect { crossed_out: F64, credit: F64 }
 pub fn Outlook.prospect(self, fragment: FragmentId) -> Prospect {
   var crossed_out = 0, credit = 0
   for world in @worlds {
-    informed = after(@own, imagined_clue(@exhibits[fragment], world.reading))
+    informed = world.after(@own, imagined_clue(@exhibits[fragment], world.reading))
     crossed_out += @own.open_count() - informed.open_count()
     for pair in world.unpublished {
       if informed.pins(pair) and not @own.pins(pair) { credit += world.credit(@public, pair) }

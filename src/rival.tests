@@ -50,7 +50,7 @@ test "a footnote that takes a search to prove isn't called a held-back paper" {
     for river in ["ba", "do", "ke"] { wrong.push(pair(river, glyph)) }
   }
 
-  // You can match == to Tower, so Dr. Orlo would rather not publish it.
+  // You can match == to Tower, so as a link it would hand you a breakthrough.
   var faces: List<Text> = ["== ::", "== >>"]
   faces.grow_to(stone.fragment_count, "<> ##")
   papers =
@@ -65,5 +65,7 @@ test "a footnote that takes a search to prove isn't called a held-back paper" {
 
   var rng = random.new(1)
   expect view.provable() == [pair("ke", "==")]
-  expect decide(view, guarded, edit rng) is Decision { move: :study(_), is_holding_back: false, .. }
+  expect not has_more_than_footnotes(view, view.provable())
+  expect decide(view, guarded, edit rng)
+    == Decision { move: :publish(pair("ke", "==")), giveaway: 0.0 }
 }

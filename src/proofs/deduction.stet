@@ -34,3 +34,35 @@ proof fn river_joins(grid: Grid, a: Sign, b: Sign, river: Sign) {
     if grid.only_candidate(wedge, 2) is some(only) { prove grid.is_linked(wedge, only, 0) }
   }
 }
+
+// The reading in which the two signs have traded words has none of the first one's matches.
+proof fn trade_is_allowed(grid: Grid, reading: Reading, sign: Sign, other: Sign) {
+  require sign.script == other.script, sign != other
+  require may_mean(grid, reading, sign, reading.word(other))
+  require may_mean(grid, reading, other, reading.word(sign))
+  claim every pair: Match {
+    if grid.allows(reading) and (pair.first == sign or pair.second == sign) {
+      not grid.forces(pair)
+    }
+  }
+
+  spec trade = traded(reading, sign, other)
+  if grid.allows(reading) {
+    prove grid.allows(trade)
+    prove every pair: Match {
+      if pair.first == sign or pair.second == sign { not (reading.has(pair) and trade.has(pair)) }
+    }
+  }
+}
+
+fn traded(take reading: Reading, sign: Sign, other: Sign) -> Reading {
+  claim every x: Sign {
+    if sign.script == other.script {
+      result.word(x)
+        == (old reading).word(if x == sign { other } else if x == other { sign } else { x })
+    }
+  }
+
+  reading.assign(sign, reading.word(other))
+  reading
+}

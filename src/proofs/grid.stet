@@ -12,6 +12,29 @@ proof fn last_candidate_matches(grid: Grid, reading: Reading, sign: Sign, candid
   allows_pair(grid, reading, sign, reading.counterpart(sign, candidate.script))
 }
 
+pub proof fn last_candidate_is_pinned(grid: Grid, reading: Reading, pair: Match) {
+  require grid.allows(reading), reading.has(pair), grid.has_no_other(pair.first, pair.second)
+  claim grid.pins(pair)
+
+  prove grid.is_open(pair.first, pair.second)
+  prove every place in 0..word_count {
+    if grid.is_open(pair.first, Sign { script: pair.second.script, place }) {
+      place == pair.second.place
+    }
+  } by {
+    is_last_candidate(grid, pair.first, pair.second, Sign { script: pair.second.script, place })
+  }
+
+  prove grid.is_only_candidate(pair.first, pair.second)
+}
+
+proof fn is_last_candidate(grid: Grid, sign: Sign, candidate: Sign, other: Sign) {
+  require grid.has_no_other(sign, candidate),
+    other.script == candidate.script,
+    grid.is_open(sign, other)
+  claim other == candidate
+}
+
 proof fn match_is_linked(grid: Grid, reading: Reading, a: Sign, b: Sign, script: Script) {
   require grid.allows(reading), reading.word(a) == reading.word(b)
   claim grid.is_linked(a, b, script)
