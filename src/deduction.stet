@@ -71,7 +71,6 @@ pub fn pin_forced(edit grid: Grid, known: Reading) {
   prove every pair: Match {
     if (old grid).allows(known) and grid.forces(pair) { grid.pins(pair) }
   } by {
-    prove (old grid).forces(pair) and matches.has(pair)
     grids.last_candidate_is_pinned(grid, known, pair)
   }
 }

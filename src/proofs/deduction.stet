@@ -29,6 +29,7 @@ proof fn river_joins(grid: Grid, a: Sign, b: Sign, river: Sign) {
   require grid.is_open(a, river), grid.is_open(b, river)
   claim grid.is_open(a, b)
 
+  // The hard case is a Wedge sign and a Tower sign, whose one match has to run by way of River.
   spec wedge = if a.script == 1 { a } else { b }
   if a.script != b.script and a.script != 0 and b.script != 0 {
     if grid.only_candidate(wedge, 2) is some(only) { prove grid.is_linked(wedge, only, 0) }
@@ -47,12 +48,7 @@ proof fn trade_is_allowed(grid: Grid, reading: Reading, sign: Sign, other: Sign)
   }
 
   spec trade = traded(reading, sign, other)
-  if grid.allows(reading) {
-    prove grid.allows(trade)
-    prove every pair: Match {
-      if pair.first == sign or pair.second == sign { not (reading.has(pair) and trade.has(pair)) }
-    }
-  }
+  if grid.allows(reading) { prove grid.allows(trade) }
 }
 
 fn traded(take reading: Reading, sign: Sign, other: Sign) -> Reading {
