@@ -38,9 +38,10 @@ These cover every call that returns. Only the solver's search is also proved not
 
 **The race**
 - While the game lasts, a scholar's first study of a fragment and the first claim of a match are accepted, and no later one is. An accepted move is recorded for the scholar who made it, and the turn moves on. A refused one changes nothing.
+- The move that's made for you is the one that was read from your line, and it's made unless the rules refuse it. Nothing else that you type changes the game.
 - A claim earns what the table above says. A scholar's total is the credit of their own papers, and the leaders are those with the most.
 - A claim is recorded as proven just when its author's evidence forces it, so a proven claim is never wrong. That evidence is the journal and the fragments that they studied.
-- The game is over just when the journal forces every match. Until then, each scholar has a fragment left to study or a match that they can prove.
+- The game is over just when the journal forces every match, and play stops with that reply. Until then, each scholar has a fragment left to study or a match that they can prove.
 - No game has more than 183 moves. Working out a reply always comes to an end, and leaves it your turn unless the game has ended or you've quit.
 - A rival never chooses to repeat a study or a claim, and one who takes no chances publishes only what they can prove.
 - The count that's recorded as a paper's Unlocked is the number of unpublished matches that it newly let another scholar prove. It's 0 for the paper that ends the game.

@@ -46,6 +46,21 @@ pub fn Session.respond(edit self, line: Str) -> Text uses nothing {
   claim terminates
   claim never uses Game.play except [Session.play]
 
+  // The player's move is the one that they typed, and it's made unless the rules refuse it.
+  claim before Game.play(game, move) {
+    if game.turn == :you {
+      command.parse(line) returns :play(move) and identical(game, old @game)
+    }
+  }
+
+  claim if not line.is_blank()
+      and command.parse(line) returns :play(move)
+      and (old @game).refusal(move) is none {
+    @game.move_count() > (old @game).move_count()
+  } else {
+    identical(@game, old @game)
+  }
+
   // A rival's move is the one that they chose from their own view of the game as it stood.
   claim before Game.play(game, move) {
     game.turn == :you
@@ -71,6 +86,9 @@ pub fn Session.respond(edit self, line: Str) -> Text uses nothing {
 
   // The glossary, which shows the answer, comes only when the game is over or the player quits.
   claim if @is_finished { @game.is_over() or command.parse(line) returns :quit }
+
+  // Play stops with the reply in which the game ends, whoever ended it.
+  claim if @game.is_over() and not (old @game).is_over() { @is_finished }
 
   view = @game.view(:you)
   if line.is_blank() { return pages.prompt(view) }
