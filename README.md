@@ -53,7 +53,8 @@ These cover every call that returns. Only the solver's search is also proved not
 
 ## What's only tested
 - That making a stone soon finds one that can be read, and that a fragment's lines spell out its verse.
-- That a rival always comes up with a move, which temper each has, how good their estimates and choices are, and when they're said to hold back.
+- That a rival always comes up with a move, which temper each has, how good their choices are, and when they're said to hold back.
+- The estimates, in remarks and hints. The deduction inside them is proved to find just the forced matches, given a reading that fits. What it's given and what's counted are tested: an estimate has to be exact when its maker knows all that the others have read. Otherwise it's an average over 24 imagined readings, and may be off.
 - Reading what you type, and that the program prints the replies and nothing more than the seed.
-- That the printed words are true to the record, including "proven", the hints, the winner and the glossary. test/play.py plays whole games against the built program. test/referee.py, which has a solver of its own, works out what each prompt, announcement, hinted price and glossary row should be. It takes the estimates as given.
+- That the printed words are true to the record, including "proven", the hints, the winner and the glossary. test/play.py plays whole games against the built program. test/referee.py, which has a solver of its own, works out what each prompt, announcement, hinted price and glossary row should be.
 - That "forced", as the proofs define it, means what it should. It's compared with trying every pairing where three words are given, and with the referee's solver on whole games.
