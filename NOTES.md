@@ -1,31 +1,45 @@
 # Notes
 
 ## Open questions
-SPEC.md is a brief, so these were decided here. The owner may want another answer.
+The owner has accepted the six earlier answers, which are now among the rules below. These two were decided here.
 
-- **Can a match be claimed when the journal already implies it?** Yes, since the first correct claim earns credit. But it's a *footnote*, worth the least.
-- **What does a wrong claim cost?** Points and the turn, and everyone learns that the two signs differ. Otherwise guessing would beat deducing.
-- **May a rival publish what it can't prove?** Yes, but it calls that a conjecture.
-- **When does the game end?** When the journal alone forces every match. Footnotes that nobody has claimed by then earn nothing.
-- **May a rival's words hint at what they studied?** Yes. Their estimates, and the paper that goes into a drawer, come from their own evidence. Dropping those would tell you less, but nothing would show that they estimate at all.
-- **Should each rival have their own random numbers?** They share one stream, so Dr. Orlo's private evidence can change which move Prof. Quill picks, though he learns nothing from it and your evidence plays no part. A stream each would end that, but would change the game for every seed.
+- **Does "the same list every time" hold as the evidence grows?** No. The same evidence always gives the same sources, in whatever order the fragments were studied. A new fragment or paper may change the list, as it has to once the journal alone is enough.
+- **Which explanations count toward "one in fifty"?** Those with steps, for any pair that you could ask about at any prompt of a game that's played by its hints. Proved and ruled-out pairs are counted apart, so that the many easy refusals can't hide hard proofs.
 
 ## Rules that must always hold
 1. Each sign has exactly one counterpart in each other script.
 2. No fragment lies: its two lines have the same words.
 3. Only the first correct claim of a match earns credit.
 4. A rival calls a match proven only when its own evidence forces it, so a proven match is never wrong.
-5. Nobody sees what I studied in private, and no rival peeks at the answer.
+5. Nobody sees what I found in private, and no rival peeks at the answer.
 6. Every stone can be read without guessing, and every game comes to an end.
+7. An explanation never lies: its sources force its conclusion, and each step follows from what it names.
+8. `why` and `nudge` tell me nothing beyond my own evidence, and asking changes nothing in the game.
 
 ## Other rules
 - You move first, then Dr. Orlo, then Prof. Quill. Nobody may pass.
 - Any scholar may study any fragment, once. Everyone sees which one they took.
 - A mistyped command, a repeated study, or a claim that's already in the journal (right or wrong) costs nothing, and keeps the turn.
+- A match that the journal already implies can still be claimed, as a footnote. Those that nobody has claimed when the game ends earn nothing.
+- A wrong claim costs the turn as well as points, and everyone learns that the two signs differ.
+- A rival may publish what they can't prove, but calls it a conjecture.
 - Your own claims are marked proven or conjecture by the same test as the rivals'. The mark doesn't change the credit.
 - Each prompt says how many unpublished matches you could prove, but not which. Hints are free, and don't change what the rivals do.
 - You're told when a rival studies although they could prove a match that's worth more than a footnote. When they publish, you're told what they estimated, and how many matches it unlocks for you. What your own papers unlocked is secret until the glossary.
+- A rival's estimates, and the paper that goes into a drawer, come from their own evidence, and may hint at it.
+- The rivals share one stream of random numbers, so Dr. Orlo's private evidence can change which move Prof. Quill picks. He learns nothing from it, and your evidence plays no part.
 - A breakthrough tells everyone its word's English.
 - The glossary's Unlocked counts the unpublished matches that a paper newly let someone other than its author prove, each once. The paper that ends the game unlocks none. A rival's estimate and a hint's count in the same way, so a match that's new to one scholar counts even if the other had it.
 - Scholars who tie for the most credit share the win.
 - The end of input is the same as `quit`: the glossary is shown, nobody wins, and the exit code is 0.
+
+### Explanations
+- A conclusion's sources are fragments that the scholar has studied and papers in the journal, wrong ones included. They're enough to force it, and none can be left out.
+- A pair that's in the journal rests on its own paper alone. Otherwise no fragment is listed if the journal alone is enough, and failing that, no paper if the fragments alone are. Fragments come first, by number, and then papers, oldest first, with their authors.
+- `why` reads its signs and refuses mistakes as `publish` does. It says whether your evidence proves the pair, rules it out or leaves it open, with the signs in a paper's order.
+- For an open pair, it lists exactly what each sign could still mean in the other's script. Otherwise it lists the sources, with both lines of each fragment, and then numbered steps, unless the pair is in the journal.
+- A step states one fact, and names the sources or earlier steps that it follows from: what a fragment or paper allows, a sign that's taken, what's left, or a chain through the third script. Every source is used, and every step leads to the conclusion, which is the last.
+- Where such steps fall short, the last says that it takes trying each case. In ordinary games, at most one explanation in fifty does.
+- `nudge` takes the unpublished match that you can prove which earns most, and the first in `hint`'s order on a tie. It gives the first sign, the script to look in, the credit and the sources that `why` would give, with fragments by number alone. It doesn't state the match. With nothing to prove, it says what `hint` says.
+- HOW IT WAS READ comes between the glossary's table and THE STONE READS, also after `quit`. It has each link and breakthrough that was published as proven, in order, with its author and its sources among what they held just before, fragments by number alone. With nothing to list, there's no heading.
+- Lines fit 80 columns, and each reply takes under a second, even with a journal full of wrong claims.
