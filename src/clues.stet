@@ -53,6 +53,13 @@ pub spec fn is_forced(evidence: [Clue], pair: Match) -> Bool {
   }
 }
 
+// Evidence rules a match out if there's no way to read the stone with it.
+pub spec fn is_ruled_out(evidence: [Clue], pair: Match) -> Bool {
+  every reading: Reading {
+    if fits(reading, evidence) { not reading.has(pair) }
+  }
+}
+
 // Whether the evidence leaves nothing to guess: all the readings that fit have the same matches.
 pub spec fn settles(evidence: [Clue]) -> Bool {
   every reading: Reading, pair: Match {

@@ -3,12 +3,13 @@ import ./game { Move }
 import ./signs { Match, Sign }
 import ./stone { FragmentId, fragment_count }
 
-pub type Command = play(Move) | fragments | notes | journal | hint | help | quit
+pub type Command = play(Move) | fragments | notes | journal | hint | why(Match) | help | quit
 
 pub table Mistake | message: Text {
   unknown_command | "I don't know that command. Type help for the list."
   bad_fragment    | "Name one fragment from 1 to {fragment_count}, as in: study 3"
   not_two_signs   | "Name two signs, as in: publish ba ##"
+  nothing_to_ask  | "Name two signs, as in: why ba ##"
   unknown_sign    | "There's no such sign. Type help to see them all."
   same_script     | "Those signs are in the same script. A match joins two scripts."
 }
@@ -21,11 +22,12 @@ pub fn parse(line: Str) -> Command {
   words = lowered.words().filter(word => word != "means")
   match words {
     ["study" | "s", ..] => :play(:study(parse_fragment(words[1..])))
-    ["publish" | "p", ..] => :play(:publish(parse_match(words[1..])))
+    ["publish" | "p", ..] => :play(:publish(parse_match(words[1..], :not_two_signs)))
     ["fragments" | "f"] => :fragments
     ["notes" | "n"] => :notes
     ["journal" | "j"] => :journal
     ["hint"] => :hint
+    ["why" | "w", ..] => :why(parse_match(words[1..], :nothing_to_ask))
     ["help" | "?"] => :help
     ["quit"] => :quit
     else => fail Mistake.unknown_command
@@ -39,8 +41,8 @@ fn parse_fragment(words: [Str]) -> FragmentId {
   number - 1
 }
 
-fn parse_match(words: [Str]) -> Match {
-  [first, second] = words else fail Mistake.not_two_signs
+fn parse_match(words: [Str], if_not_two: Mistake) -> Match {
+  [first, second] = words else fail if_not_two
   a = Sign.parse(first) else fail Mistake.unknown_sign
   b = Sign.parse(second) else fail Mistake.unknown_sign
   Match.between(a, b) else fail Mistake.same_script

@@ -16,4 +16,5 @@ test "a fragment that doesn't exist is refused" {
 
 test "a match can be typed as it's printed" (claimed: Match) {
   expect parse("publish {claimed}") == :play(:publish(claimed))
+  expect parse("{each("why", "W")} {claimed}") == :why(claimed)
 }

@@ -2,7 +2,7 @@
 part proofs/deduction
 
 import random { Rng }
-import ./clues { Clue, fits, is_forced, settles }
+import ./clues { Clue, fits, is_forced, is_ruled_out, settles }
 import ./grid as grids { Grid }
 import ./reading { Reading, Word }
 import ./signs { Match, Script, Sign, word_count }
@@ -11,6 +11,25 @@ pub fn forces(evidence: [Clue], pair: Match) -> Bool {
   claim result == is_forced(evidence, pair)
 
   grid_forces(Grid.of(evidence), pair)
+}
+
+pub fn rules_out(evidence: [Clue], pair: Match) -> Bool {
+  claim result == is_ruled_out(evidence, pair)
+
+  var grid = Grid.of(evidence), rng = random.new(0)
+  grid.note(:confirmed(pair))
+  search(grid, edit rng) is none
+}
+
+// What the sign could still mean in another script.
+pub fn possible_meanings(evidence: [Clue], sign: Sign, script: Script) -> List<Sign> {
+  require script != sign.script
+  claim every other: Sign {
+    result.has(other)
+      == (other.script == script and not is_ruled_out(evidence, Match.joining(sign, other)))
+  }
+
+  signs.signs_of(script).filter(other => not rules_out(evidence, Match.joining(sign, other)))
 }
 
 pub fn forced_matches(evidence: [Clue]) -> List<Match> {

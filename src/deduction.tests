@@ -102,6 +102,12 @@ test "forces just the matches that are in every pairing that fits" (seed: Int) {
   expect Set.of(forced_matches(evidence)) == Set.of(expected)
   expect is_conclusive(evidence) == (fitting.size == 1)
 
+  sign = Sign { script: rng.below(3), place: rng.below(word_count) }
+  script = (sign.script + rng.between(1, 2)) % 3
+  expect possible_meanings(evidence, sign, script) == signs.signs_of(script).filter(
+    other => fitting.any(pairing => model_word(pairing, sign) == model_word(pairing, other))
+  )
+
   imagined = imagine(evidence, edit rng).matches()
   expect fitting.any(pairing => imagined.all(pair => model_has(pairing, pair)))
 }

@@ -2,6 +2,7 @@
 import random
 import ./clues { Clue, Line }
 import ./game { Game }
+import ./session { Session }
 import ./signs { Match, Sign, word_count }
 import ./stone { Stone }
 
@@ -24,3 +25,12 @@ pub fn new_game(seed: Int) -> Game {
   var rng = random.new(seed)
   Game.new(Stone.carve(edit rng))
 }
+
+pub fn session_after(seed: Int, lines: [Str]) -> Session {
+  var session = Session(seed)
+  for typed in lines { _ = session.respond(typed) }
+  session
+}
+
+// On stone 1, Prof. Quill has by then published that mu means AX.
+pub fn after_three_studies() -> Session { session_after(1, ["study 1", "study 2", "study 3"]) }

@@ -2,7 +2,7 @@
 import unicode
 import ./game { View }
 import ./journal { Paper, Scholar, Verdict }
-import ./signs { script_names }
+import ./signs { Sign, script_names }
 
 pub const introduction = """
   FIRST TO READ THE STONE
@@ -31,6 +31,7 @@ pub fn help() -> Text {
       notes            grids of what each sign may still mean
       journal          what has been published
       hint             what you can prove, and what it might give away
+      why ba ##        whether your evidence settles a pair, and how
       help, quit
 
     Only the first correct claim of a match earns credit:
@@ -46,6 +47,14 @@ pub fn help() -> Text {
 pub fn points(verdict: Verdict) -> Text {
   if verdict.credit > 0 { "+{verdict.credit}" } else { "{verdict.credit}" }
 }
+
+// Writes a list as a sentence would, as in "1, 2 and 3".
+pub fn series(items: [Text], conjunction: Str) -> Text {
+  if items.size < 2 { return items.join("") }
+  "{items[..items.size - 1].join(", ")} {conjunction} {items[items.size - 1]}"
+}
+
+pub fn alternatives(options: [Sign]) -> Text { series(options.map(sign => "{sign.glyph()}"), "or") }
 
 pub fn columns(rows: [List<Text>]) -> Text {
   unicode.format_table(rows, []).lines().map(line => "  {line.trim_end()}").join("\n")

@@ -2,6 +2,7 @@
 // may use a port, so the replies are all that can reach them.
 import random { Rng }
 import ./command
+import ./explanation
 import ./game { Game, Move }
 import ./glossary
 import ./journal { Scholar }
@@ -99,6 +100,7 @@ pub fn Session.respond(edit self, line: Str) -> Text uses nothing {
     :notes => notebook.notes(view)
     :journal => pages.papers(view)
     :hint => notebook.hint(view)
+    :why(pair) => explanation.why(view, pair)
     :help => pages.help()
     :quit => @finish()
   }

@@ -1,13 +1,7 @@
-import ./helpers
+import ./helpers { session_after }
 import ./outlook { Outlook }
 import ./signs { Sign, word_count }
 import ./stone { FragmentId }
-
-fn session_after(lines: [Str]) -> Session {
-  var session = Session(1)
-  for line in lines { _ = session.respond(line) }
-  session
-}
 
 test "a round shows your find, and only which fragments the rivals took" {
   var session = Session(1)
@@ -26,7 +20,7 @@ test "a round shows your find, and only which fragments the rivals took" {
 }
 
 test "a rival's paper comes with an estimate, and says what it unlocks for you" {
-  var session = session_after(["study 1", "study 2"])
+  var session = session_after(1, ["study 1", "study 2"])
   expect session.respond("study 3").contains("""
     Prof. Quill publishes that mu means AX, and calls it proven.
       "By my estimate this gives away 1 match. So be it."
@@ -69,10 +63,26 @@ test "a hint sees that a rival has a match which takes a search to prove" {
 }
 
 test "looking things up, a mistake or a refused move doesn't use the turn" {
-  var session = session_after(["study 1", "study 2", "study 3"])
+  var session = session_after(1, ["study 1", "study 2", "study 3"])
   var untouched = copy session
   _ = session.respond(
-    each("", "help", "fragments", "notes", "hint", "journal", "dig", "study 1", "publish AX mu")
+    each(
+      "",
+      "help",
+      "fragments",
+      "notes",
+      "hint",
+      "journal",
+      "dig",
+      "study 1",
+      "publish AX mu",
+      "why mu |+",
+      "why ba >>",
+      "why",
+      "why ke",
+      "why zz ==",
+      "why ke mu",
+    )
   )
   expect session.game == untouched.game
   expect session.respond("study 4") == untouched.respond("study 4")
@@ -168,9 +178,9 @@ test "the rivals play as they would if each had only their own view" (seed: Int)
 }
 
 test "the journal lists each paper, and a refusal says why" {
-  expect session_after([]).respond("journal") == "Nothing has been published yet."
+  expect session_after(1, []).respond("journal") == "Nothing has been published yet."
 
-  var session = session_after(["study 1", "study 2", "study 3", "publish ba ##"])
+  var session = session_after(1, ["study 1", "study 2", "study 3", "publish ba ##"])
   listing = session.respond("journal").lines().map(line => line.words().list().join(" "))
   expect listing.size == session.game.papers.size
   expect listing[..2]

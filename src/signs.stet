@@ -44,6 +44,10 @@ pub fn Match.between(a: Sign, b: Sign) -> Match? {
   if a.script < b.script { Match { first: a, second: b } } else { Match { first: b, second: a } }
 }
 
+pub fn Match.joining(a: Sign, b: Sign) -> Match {
+  Match.between(a, b) else panic("a match joins two scripts")
+}
+
 pub Match is Shown {
   fn text(self) -> Text { "{@first.glyph()} means {@second.glyph()}" }
 }
