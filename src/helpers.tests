@@ -34,3 +34,8 @@ pub fn session_after(seed: Int, lines: [Str]) -> Session {
 
 // On stone 1, Prof. Quill has by then published that mu means AX.
 pub fn after_three_studies() -> Session { session_after(1, ["study 1", "study 2", "study 3"]) }
+
+// On stone 7, the last two of these are wrong, and Dr. Orlo then publishes that == means EZ.
+pub fn after_three_guesses() -> Session {
+  session_after(7, ["publish ra ==", "publish do |+", "publish |+ ET"])
+}

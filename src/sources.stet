@@ -1,0 +1,130 @@
+// What a conclusion rests on: some of a scholar's fragments, and some papers in the journal.
+import ./clues { Clue, agrees, fits }
+import ./deduction
+import ./game { View }
+import ./journal { Paper }
+import ./reading { Reading }
+import ./signs { Match }
+import ./stone { Fragment, FragmentId }
+
+pub type Source = fragment(FragmentId, Fragment) | paper(Paper)
+
+// That two signs mean the same, or that they don't.
+pub data Conclusion { pair: Match, is_match: Bool }
+
+pub fn Source.clue(self) -> Clue {
+  match self {
+    :fragment(_, fragment) => fragment.clue()
+    :paper(paper) => paper.clue()
+  }
+}
+
+pub fn Source.is_paper(self) -> Bool { self is :paper(_) }
+
+pub fn Source.is_paper_on(self, pair: Match) -> Bool {
+  self is :paper(paper) and paper.pair == pair
+}
+
+// A scholar's fragments, by number, and then the papers, oldest first.
+pub fn held_by(view: View) -> List<Source> {
+  var held = List<Source>()
+  for id in 0..stone.fragment_count {
+    if view.cleaned[id] is some(crusted) {
+      held.push(:fragment(id, Fragment { face: view.exhibits[id].face, crusted }))
+    }
+  }
+
+  held + view.papers.map(paper => Source.paper(paper))
+}
+
+pub spec fn all_agree(reading: Reading, sources: [Source]) -> Bool {
+  every source in sources { agrees(reading, source.clue()) }
+}
+
+// Whether there's no way to read the stone that fits the sources and goes against the conclusion.
+pub spec fn are_enough(sources: [Source], conclusion: Conclusion) -> Bool {
+  every reading: Reading {
+    if all_agree(reading, sources) { reading.has(conclusion.pair) == conclusion.is_match }
+  }
+}
+
+pub spec fn are_all_needed(sources: [Source], conclusion: Conclusion) -> Bool {
+  every left_out in sources {
+    not are_enough(sources.filter(source => source != left_out), conclusion)
+  }
+}
+
+pub fn evidence_in(sources: [Source]) -> List<Clue> {
+  claim every reading: Reading { fits(reading, result) == all_agree(reading, sources) }
+
+  sources.map(source => source.clue())
+}
+
+fn force(sources: [Source], conclusion: Conclusion) -> Bool {
+  claim result == are_enough(sources, conclusion)
+
+  evidence = evidence_in(sources)
+  if conclusion.is_match {
+    deduction.forces(evidence, conclusion.pair)
+  } else {
+    deduction.rules_out(evidence, conclusion.pair)
+  }
+}
+
+// Returns none if the sources leave the pair open.
+pub fn conclude(held: [Source], pair: Match) -> Conclusion? {
+  claim match result {
+    some(conclusion) => conclusion.pair == pair and are_enough(held, conclusion)
+    none => every is_match: Bool { not are_enough(held, Conclusion { pair, is_match }) }
+  }
+
+  for is_match in [true, false] {
+    if force(held, Conclusion { pair, is_match }) { return Conclusion { pair, is_match } }
+  }
+
+  none
+}
+
+// Picks the sources to list for a conclusion, and keeps them in order.
+pub fn choose(held: [Source], conclusion: Conclusion) -> List<Source> {
+  claim every source in result { held.has(source) }
+  claim if are_enough(held, conclusion) { are_enough(result, conclusion) }
+  claim are_all_needed(result, conclusion)
+
+  // The pair's own paper is preferred, then the journal alone, and then the fragments alone.
+  claim if are_enough(held.filter(source => source.is_paper_on(conclusion.pair)), conclusion) {
+    every source in result { source.is_paper_on(conclusion.pair) }
+  } else if are_enough(held.filter(source => source.is_paper()), conclusion) {
+    every source in result { source.is_paper() }
+  } else if are_enough(held.filter(source => not source.is_paper()), conclusion) {
+    every source in result { not source.is_paper() }
+  } else {
+    true
+  }
+
+  without_spares(eligible(held, conclusion), conclusion)
+}
+
+fn eligible(held: [Source], conclusion: Conclusion) -> List<Source> {
+  own_paper = held.filter(source => source.is_paper_on(conclusion.pair))
+  if force(own_paper, conclusion) { return own_paper }
+  papers = held.filter(source => source.is_paper())
+  if force(papers, conclusion) { return papers }
+  fragments = held.filter(source => not source.is_paper())
+  if force(fragments, conclusion) { fragments } else { copy held }
+}
+
+// One pass will do, since a source that's needed is still needed once others have gone.
+fn without_spares(sources: [Source], conclusion: Conclusion) -> List<Source> {
+  claim every source in result { sources.has(source) }
+  claim if are_enough(sources, conclusion) { are_enough(result, conclusion) }
+  claim are_all_needed(result, conclusion)
+
+  var kept = copy sources
+  for left_out in sources {
+    rest = kept.filter(source => source != left_out)
+    if force(rest, conclusion) { kept = rest }
+  }
+
+  kept
+}
