@@ -3,7 +3,16 @@ import ./game { Move }
 import ./signs { Match, Sign }
 import ./stone { FragmentId, fragment_count }
 
-pub type Command = play(Move) | fragments | notes | journal | hint | why(Match) | help | quit
+pub type Command =
+  | play(Move)
+  | fragments
+  | notes
+  | journal
+  | hint
+  | nudge
+  | why(Match)
+  | help
+  | quit
 
 pub table Mistake | message: Text {
   unknown_command | "I don't know that command. Type help for the list."
@@ -27,6 +36,7 @@ pub fn parse(line: Str) -> Command {
     ["notes" | "n"] => :notes
     ["journal" | "j"] => :journal
     ["hint"] => :hint
+    ["nudge"] => :nudge
     ["why" | "w", ..] => :why(parse_match(words[1..], :nothing_to_ask))
     ["help" | "?"] => :help
     ["quit"] => :quit

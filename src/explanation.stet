@@ -26,6 +26,27 @@ fn in_full(source: Source) -> Text {
   }
 }
 
+// Names sources in a sentence, with fragments by number alone.
+pub fn in_brief(chosen: [Source]) -> Text {
+  var ids = List<Int>(), phrases = List<Text>()
+  for source in chosen {
+    match source {
+      :fragment(id, _) => ids.push(id)
+      :paper(_) => phrases.push(in_full(source))
+    }
+  }
+
+  if not ids.is_empty() { phrases.insert(0, numbered("fragment", ids)) }
+  if phrases.size > 1 { phrases[phrases.size - 1].insert(0, "and ") }
+  phrases.join(", ")
+}
+
+// Counts from 1, as in "fragments 2 and 3".
+fn numbered(noun: Str, indexes: [Int]) -> Text {
+  numbers = pages.series(indexes.map(index => "{index + 1}"), "and")
+  if indexes.size == 1 { "{noun} {numbers}" } else { "{noun}s {numbers}" }
+}
+
 fn whose(paper: Paper) -> Text {
   owner: Text = if paper.author == :you { "your" } else { "{paper.author.title}'s" }
   if paper.verdict == :wrong { "{owner} wrong paper" } else { "{owner} paper" }

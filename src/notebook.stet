@@ -1,12 +1,14 @@
 // Help with the player's own reasoning. It knows no more than they do.
 import random
 import ./deduction
+import ./explanation
 import ./game { View }
 import ./grid { Grid }
 import ./journal { Verdict }
 import ./outlook { Outlook }
 import ./pages
 import ./signs { Match, Script, Sign, script_names }
+import ./sources { Conclusion }
 
 // Does the bookkeeping, and leaves the chains of deduction to the player.
 pub fn notes(view: View) -> Text {
@@ -42,32 +44,56 @@ fn mark(view: View, grid: Grid, a: Sign, b: Sign) -> Char {
   if view.papers.any(paper => Match.between(a, b) == paper.pair) { 'P' } else { '?' }
 }
 
+// A match that the player can prove, and how it would be judged if they published it now.
+data Offer { pair: Match, verdict: Verdict }
+
+fn offers(view: View) -> List<Offer> {
+  // Whatever the journal forces is in every reading that fits, so any of them gives the same
+  // verdict.
+  var rng = random.new(0)
+  reading = deduction.imagine(view.evidence, edit rng)
+  public = deduction.forced_matches(journal.public_evidence(view.papers))
+  view.provable().map(pair => Offer {
+    pair,
+    verdict: Verdict.of_correct(pair, reading, other => public.has(other)),
+  })
+}
+
 // Lists what the player can prove, with the estimates that a rival would make in their place.
 pub fn hint(view: View) -> Text {
   var rng = random.new(0)
   outlook = Outlook(view, edit rng)
-  provable = view.provable()
+  provable = offers(view)
   if provable.is_empty() {
     best = view.unstudied().max_by(id => outlook.prospect(id).crossed_out)
       else panic("the fragments force every match")
     return "Nothing new is forced yet. Fragment {best + 1} looks the most telling."
   }
 
-  // Whatever the journal forces is in every reading that fits, so any of them gives the same
-  // verdict.
-  reading = deduction.imagine(view.evidence, edit rng)
-  public = deduction.forced_matches(journal.public_evidence(view.papers))
   var rows: List<List<Text>> = [
     ["You can prove", "Earns", "Unlocks for rivals", "A rival has it too"],
   ]
-  for pair in provable {
+  for offer in provable {
+    Offer { pair, verdict } = offer
     rows.push([
       "{pair}",
-      pages.points(Verdict.of_correct(pair, reading, other => public.has(other))),
+      pages.points(verdict),
       "about {outlook.giveaway(pair).matches.to_fixed(1)}",
       "{(100.0 * outlook.chance_of_scoop(pair)).to_fixed(0)}% likely",
     ])
   }
 
   pages.columns(rows)
+}
+
+// Points to the provable match that earns most, and stops short of naming its second sign.
+pub fn nudge(view: View) -> Text {
+  provable = offers(view)
+  Offer { pair, verdict } = provable.max_by(offer => offer.verdict.credit) else return hint(view)
+  chosen = sources.choose(sources.held_by(view), Conclusion { pair, is_match: true })
+  script = script_names[pair.second.script]
+  """
+    Look for {pair.first.glyph()} in {script}. That match would earn {pages.points(verdict)}.
+    {pages.wrapped("It follows from {explanation.in_brief(chosen)}.", indent: 2)}
+    """
 }

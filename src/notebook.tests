@@ -1,5 +1,5 @@
 import ./game { Game }
-import ./helpers { new_game, pair }
+import ./helpers { after_three_guesses, after_three_studies, new_game, pair }
 
 // You've read `li ra` with `<> ##`, and `ke li` with `<> ==`. The journal has one right and one
 // wrong claim.
@@ -27,5 +27,27 @@ test "a hint lists what you can prove, with what it earns" {
 
 test "with nothing to prove, a hint names a fragment" {
   expect hint(new_game(1).view(:you))
+    == "Nothing new is forced yet. Fragment 4 looks the most telling."
+}
+
+test "a nudge points to the match that earns most, and to the first of them in a hint" {
+  var session = after_three_studies()
+  expect session.respond("nudge") == """
+    Look for mu in Wedge. That match would earn +5.
+    It follows from fragments 2 and 3.
+    """
+}
+
+test "a nudge names the papers that a footnote follows from" {
+  var session = after_three_guesses()
+  expect session.respond("nudge") == """
+    Look for ra in Tower. That match would earn +1.
+    It follows from your paper that ra means ==,
+      and Dr. Orlo's paper that == means EZ.
+    """
+}
+
+test "with nothing to prove, a nudge is a hint" {
+  expect nudge(new_game(1).view(:you))
     == "Nothing new is forced yet. Fragment 4 looks the most telling."
 }

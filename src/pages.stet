@@ -4,6 +4,8 @@ import ./game { View }
 import ./journal { Paper, Scholar, Verdict }
 import ./signs { Sign, script_names }
 
+const width = 80
+
 pub const introduction = """
   FIRST TO READ THE STONE
 
@@ -31,6 +33,7 @@ pub fn help() -> Text {
       notes            grids of what each sign may still mean
       journal          what has been published
       hint             what you can prove, and what it might give away
+      nudge            where to look for a match, without the answer
       why ba ##        whether your evidence settles a pair, and how
       help, quit
 
@@ -55,6 +58,26 @@ pub fn series(items: [Text], conjunction: Str) -> Text {
 }
 
 pub fn alternatives(options: [Sign]) -> Text { series(options.map(sign => "{sign.glyph()}"), "or") }
+
+// Breaks a long sentence at its commas, so that no match or name is split between two lines.
+pub fn wrapped(sentence: Str, indent: Size) -> Text {
+  var lines = List<Text>()
+  for phrase in sentence.replace(", ", ",\n").lines() {
+    if edit lines.last() is some(line) and line.size + 1 + phrase.size <= width {
+      line.add(" {phrase}")
+    } else {
+      lines.push("{" ".repeat(if lines.is_empty() { 0 } else { indent })}{phrase}")
+    }
+  }
+
+  lines.join("\n")
+}
+
+test "a line may fill the width, and no more" {
+  long = "x".repeat(74)
+  expect wrapped("{long}, a, b, c", indent: 2) == "{long}, a,\n  b, c"
+  expect wrapped("{long}, a, b", indent: 2) == "{long}, a, b"
+}
 
 pub fn columns(rows: [List<Text>]) -> Text {
   unicode.format_table(rows, []).lines().map(line => "  {line.trim_end()}").join("\n")

@@ -100,6 +100,7 @@ pub fn Session.respond(edit self, line: Str) -> Text uses nothing {
     :notes => notebook.notes(view)
     :journal => pages.papers(view)
     :hint => notebook.hint(view)
+    :nudge => notebook.nudge(view)
     :why(pair) => explanation.why(view, pair)
     :help => pages.help()
     :quit => @finish()

@@ -76,6 +76,7 @@ test "looking things up, a mistake or a refused move doesn't use the turn" {
       "dig",
       "study 1",
       "publish AX mu",
+      "nudge",
       "why mu |+",
       "why ba >>",
       "why",
