@@ -1,12 +1,15 @@
 // The page that ends a game. It's the only one that shows the answer.
+import ./explanation
 import ./game { Game }
 import ./journal { Paper, Scholar }
 import ./pages
 import ./reading { Word }
 import ./signs { Match, word_count }
+import ./sources { Conclusion, Source }
 
-// `unlocked` says how many matches each paper newly let the other scholars prove.
-pub fn page(game: Game, unlocked: Map<Match, Int>) -> Text {
+// `unlocked` says how many matches each paper newly let the other scholars prove, and `held` says
+// what its author had to go on.
+pub fn page(game: Game, unlocked: Map<Match, Int>, held: Map<Match, List<Source>>) -> Text {
   var rows: List<List<Text>> = [["Word", "Match", "Claimed by", "As", "Credit", "Unlocked"]]
   for word in 0..word_count { rows.append(entry(game, word, unlocked)) }
   for at, paper in game.papers.filter(paper => paper.verdict == :wrong) {
@@ -16,7 +19,7 @@ pub fn page(game: Game, unlocked: Map<Match, Int>) -> Text {
   """
     THE GLOSSARY
     {pages.columns(rows)}
-
+    {how_it_was_read(game.papers, held)}
     THE STONE READS
     {game.stone.text.verses.map(verse => "  {verse.translation}").join("\n")}
 
@@ -42,6 +45,20 @@ fn row(heading: Text, paper: Paper, unlocked: Map<Match, Int>) -> List<Text> {
   var cells = [heading] + pages.paper_row(paper)
   if unlocked.get(paper.pair) is some(count) and count > 0 { cells.push("{count}") }
   cells
+}
+
+// Has a blank line on each side, or is just that one line if there's nothing to list.
+fn how_it_was_read(papers: [Paper], held: Map<Match, List<Source>>) -> Text {
+  discoveries = papers.filter(paper => paper.is_proven and paper.verdict is :link | :breakthrough)
+  if discoveries.is_empty() { return "" }
+  lines = discoveries.map(paper => {
+    at_hand = held.get(paper.pair) else panic("every paper's sources are recorded")
+    chosen = sources.choose(at_hand, Conclusion { pair: paper.pair, is_match: true })
+    sentence = "{paper.pair}, by {paper.author.title}, from {explanation.in_brief(chosen)}."
+    pages.wrapped("  {sentence}", indent: 4)
+  })
+
+  "\nHOW IT WAS READ\n{lines.join("\n")}\n"
 }
 
 fn verdict(papers: [Paper]) -> Text {

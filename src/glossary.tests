@@ -1,4 +1,4 @@
-import ./helpers { new_game }
+import ./helpers { after_three_guesses, after_three_studies, new_game, session_after }
 
 fn squeezed_lines(text: Str) -> List<Text> {
   text.lines().map(line => line.words().list().join(" "))
@@ -10,7 +10,7 @@ test "the glossary credits each discovery, and lists wrong claims apart" {
   wrong = Match { first: matches[0].first, second: game.stone.truth.sign(1, 1) }
   for pair in [matches[2], wrong, matches[0]] { game.play(:publish(pair)) }
 
-  lines = squeezed_lines(page(game, Map.of_pairs([(matches[2], 2)])))
+  lines = squeezed_lines(page(game, Map.of_pairs([(matches[2], 2)]), Map()))
   expect lines[2] == "{game.stone.text.nouns[0]} {matches[2]} You conjecture +2 link 2"
   expect lines[3] == "{matches[0]} Prof. Quill conjecture +5 breakthrough"
   expect lines[4] == "{matches[1]} nobody"
@@ -27,4 +27,37 @@ test "the most credit wins, and a tie is shared" {
     .starts_with("Dr. Orlo wins")
   expect verdict([yours, Paper { ..yours, author: :quill }])
     == "You and Prof. Quill share the honor."
+}
+
+fn how_it_was_read_in(ending: Str) -> List<Text> {
+  (_, some(rest)) = ending.cut_text("\n\nHOW IT WAS READ\n") else panic("there's no heading")
+  (section, some(_)) = rest.cut_text("\n\nTHE STONE READS\n") else panic("it's out of place")
+  section.replace("\n    ", " ").lines().map(line => "{line.trim()}")
+}
+
+test "each proven link and breakthrough is traced to what its author held at the time" {
+  var session = after_three_studies()
+  for typed in ["publish mu |+", "study 7", `publish so /\`] { _ = session.respond(typed) }
+  lines = how_it_was_read_in(session.respond("quit"))
+  expect lines.size == 5
+  expect lines[0] == "mu means AX, by Prof. Quill, from fragments 9 and 12."
+  expect lines[1] == "mu means |+, by You, from fragments 2 and 3."
+  expect lines[2] == "so means UL, by Prof. Quill, from fragments 9 and 12."
+  expect lines[3].replace("3 and 7", "1 and 7")
+    == `so means /\, by You, from fragments 1 and 7, and Prof. Quill's paper that so means UL.`
+  expect lines[4] == "ke means ==, by Dr. Orlo, from fragments 3 and 4."
+}
+
+test "a conjecture isn't traced, even if it was right" {
+  var session = after_three_guesses()
+  expect how_it_was_read_in(session.respond("quit")) == [
+    "== means EZ, by Dr. Orlo, from fragments 6 and 8.",
+    ">> means UL, by Prof. Quill, from fragments 6 and 8.",
+  ]
+}
+
+test "with nothing to trace, there's no heading" {
+  var session = session_after(1, [])
+  ending = session.respond("quit")
+  expect not ending.contains("HOW IT WAS READ") and ending.contains("nobody\n\nTHE STONE READS\n")
 }

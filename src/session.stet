@@ -11,12 +11,14 @@ import ./pages
 import ./report
 import ./rival { Decision, Temper }
 import ./signs { Match }
+import ./sources { Source }
 import ./stone { Stone }
 
 pub type Session {
   game: Game,
   rng: Rng,
   unlocked: Map<Match, Int> = Map(),  // What each paper gave away. It's secret until the glossary.
+  held: Map<Match, List<Source>> = Map(),  // What each paper's author knew. That's secret too.
   answers: List<Decision> = [],  // What the rivals did and said after the player's latest move.
   pub readonly is_finished: Bool = false,
 }
@@ -111,7 +113,7 @@ pub fn Session.finish(edit self) -> Text uses nothing {
   claim @is_finished
 
   @is_finished = true
-  glossary.page(@game, @unlocked)
+  glossary.page(@game, @unlocked, @held)
 }
 
 // Take two games that look the same to the player before and after they type a line, and in which
@@ -185,7 +187,7 @@ fn Session.play_round(edit self, move: Move) {
   }
 }
 
-// Makes a move, and notes what it gave away.
+// Makes a move, and notes what it gave away and what its author knew.
 fn Session.play(edit self, move: Move) {
   claim if succeeds { @game.turn == (old @game.turn).next() }
   claim if succeeds and move is :publish(pair) {
@@ -196,9 +198,20 @@ fn Session.play(edit self, move: Move) {
     if fails or move != :publish(pair) { @unlocked.get(pair) == (old @unlocked).get(pair) }
   }
 
+  claim if succeeds and move is :publish(pair) {
+    @held.get(pair) == sources.held_by((old @game).view(old @game.turn))
+  }
+
+  claim every pair: Match {
+    if fails or move != :publish(pair) { @held.get(pair) == (old @held).get(pair) }
+  }
+
   before = @game
   @game.play(move)
-  if move is :publish(pair) { @unlocked[pair] = unlocked_between(before, @game).size }
+  if move is :publish(pair) {
+    @unlocked[pair] = unlocked_between(before, @game).size
+    @held[pair] = sources.held_by(before.view(before.turn))
+  }
 }
 
 // The matches that a paper newly let anyone but its author prove, in time to publish them.

@@ -191,3 +191,19 @@ test "the journal lists each paper, and a refusal says why" {
     == "Prof. Quill published that already, and only the first claim counts."
   expect session.respond("study 2") == "You've studied that one. Type fragments to see it again."
 }
+
+test "a game is the same with questions before each move" {
+  var plain = Session(1), curious = Session(1)
+  for typed in [
+    "study 1",
+    "study 2",
+    "study 3",
+    "publish mu |+",
+    "study 7",
+    `publish so /\`,
+    "quit",
+  ] {
+    for question in ["nudge", "why ba >>", "why mu |+"] { _ = curious.respond(question) }
+    expect curious.respond(typed) == plain.respond(typed)
+  }
+}

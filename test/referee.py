@@ -63,6 +63,7 @@ class Referee:
         self.lines = play[play.index("-- Round 1:"):].splitlines()
         self.faces = re.findall(r"^ +\d+ +(.+?) +\((\w+)\)$", play, re.M)
         table, self.ending = glossary.split("\n\nTHE STONE READS\n")
+        table, _, self.how_it_was_read = table.partition("\n\nHOW IT WAS READ\n")
         self.rows = [re.split(r"  +", row.strip()) for row in table.splitlines()[1:]]
 
         # Each word has three rows, and its noun heads the first.
