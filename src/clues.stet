@@ -1,4 +1,5 @@
 // What a scholar can know, and what it means for a reading to agree with it.
+import arrays
 import ./reading { Reading }
 import ./signs { Match, Script, Sign, signs_of, word_count }
 
@@ -11,6 +12,11 @@ pub type Clue =
   | refuted(Match)
 
 pub fn Line.signs(self) -> List<Sign> { signs_of(@script).filter(sign => @has[sign.place]) }
+
+// The rest of the script's signs.
+pub fn Line.others(self) -> Line {
+  Line { script: @script, has: arrays.map(@has, has => not has) }
+}
 
 pub Line is Shown {
   fn text(self) -> Text { @signs().map(sign => sign.glyph()).join(" ") }
