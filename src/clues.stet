@@ -13,6 +13,8 @@ pub type Clue =
 
 pub fn Line.signs(self) -> List<Sign> { signs_of(@script).filter(sign => @has[sign.place]) }
 
+pub fn Line.size(self) -> Size { @has.count(has => has) }
+
 // The rest of the script's signs.
 pub fn Line.others(self) -> Line {
   Line { script: @script, has: arrays.map(@has, has => not has) }

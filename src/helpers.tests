@@ -2,9 +2,11 @@
 import random
 import ./clues { Clue, Line }
 import ./game { Game }
+import ./journal { Paper, Verdict }
 import ./session { Session }
 import ./signs { Match, Sign, word_count }
-import ./stone { Stone }
+import ./sources { Source }
+import ./stone { Fragment, Stone }
 
 pub fn sign(glyph: Str) -> Sign { Sign.parse(glyph) else panic("there's no sign {glyph}") }
 
@@ -20,6 +22,14 @@ pub fn line(glyphs: Str) -> Line {
 }
 
 pub fn parallel(a: Str, b: Str) -> Clue { :parallel(line(a), line(b)) }
+
+pub fn fragment(number: Int, face: Str, crusted: Str) -> Source {
+  :fragment(number - 1, Fragment { face: line(face), crusted: line(crusted) })
+}
+
+pub fn paper(a: Str, b: Str, verdict: Verdict) -> Source {
+  :paper(Paper { author: :you, pair: pair(a, b), verdict, is_proven: false })
+}
 
 pub fn new_game(seed: Int) -> Game {
   var rng = random.new(seed)

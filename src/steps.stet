@@ -29,6 +29,9 @@ pub fn Fact.about(sign: Sign, other: Sign, is_match: Bool) -> Fact {
   Fact { sign, options: Line { script: other.script, has } }
 }
 
+// Whether it's shorter to say what the sign may mean than what it doesn't.
+pub fn Fact.has_few_options(self) -> Bool { 2 * @options.size() < word_count }
+
 // A conclusion can be stated about either of its signs.
 pub fn statements_of(conclusion: Conclusion) -> List<Fact> {
   claim every fact in result {

@@ -1,13 +1,8 @@
-import ./helpers { line, pair, sign }
-import ./stone { Fragment }
+import ./helpers { fragment, line, pair, sign }
 
-fn fragment_2() -> Source {
-  :fragment(1, Fragment { face: line("ke mu"), crusted: line("== |+") })
-}
+fn fragment_2() -> Source { fragment(2, "ke mu", "== |+") }
 
-fn fragment_3() -> Source {
-  :fragment(2, Fragment { face: line("ke li"), crusted: line("<> ==") })
-}
+fn fragment_3() -> Source { fragment(3, "ke li", "<> ==") }
 
 fn mu_means(options: Str) -> Fact { Fact { sign: sign("mu"), options: line(options) } }
 
@@ -27,7 +22,7 @@ test "the check accepts sound steps, but only for their own sources and conclusi
   expect not check(sound_steps(), listed, Conclusion { ..conclusion(), is_match: false })
   expect not check(sound_steps(), listed[..1], conclusion())
 
-  unused = Source.fragment(0, Fragment { face: line("li ra"), crusted: line("<> ##") })
+  unused = fragment(1, "li ra", "<> ##")
   expect not check(sound_steps(), listed + [unused], conclusion())
 }
 

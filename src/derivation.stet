@@ -1,0 +1,191 @@
+// Finds a few simple steps from sources to a conclusion. Whatever takes the fewest steps is worked
+// out first, so the conclusion is reached by a short route.
+import ./clues { Line }
+import ./signs { Script, Sign, word_count }
+import ./sources { Conclusion, Source }
+import ./steps { Fact, Step }
+
+// A step's place in the Derivation, and what a reader can see at a glance that it leaves for a
+// sign.
+data Entry { at: Size, options: Line }
+
+type Derivation {
+  steps: List<Step> = [],
+  routes: List<List<Size>> = [],  // All the steps that lead to each step, ending with itself.
+  entries: Map<(Sign, Script), List<Entry>>,  // What's known of each sign in each other script.
+}
+
+// Each round adds an entry that's narrower than any before it, or crosses a sign out. Either can
+// happen just so often for each sign and each other script.
+const most_rounds = 2 * word_count * (3 * word_count * 2)
+
+// The sources have to force the conclusion, with none to spare.
+pub fn explain(listed: [Source], conclusion: Conclusion) -> List<Step> {
+  claim steps.explain(result, listed, conclusion)
+
+  by_cases = Step { fact: steps.statements_of(conclusion)[0], rule: :cases, sources: copy listed }
+  found = simple_steps(listed, conclusion) else [by_cases]
+  if not steps.check(found, listed, conclusion) { panic("the steps don't explain the conclusion") }
+  found
+}
+
+// Returns none if simple steps fall short.
+fn simple_steps(listed: [Source], conclusion: Conclusion) -> List<Step>? {
+  var derivation = Derivation()
+  for source in listed {
+    for fact in allowed_by(source) {
+      derivation.add(Step { fact, rule: :allowed, sources: [source] })
+    }
+  }
+
+  for _ in 0..most_rounds {
+    if derivation.steps_to(conclusion) is some(found) { return found }
+    next = derivation.next_steps()
+    lengths = next.map(step => derivation.route_to(step).size)
+    shortest = try lengths.min()
+    for at, step in next {
+      if lengths[at] == shortest and derivation.is_new(step.fact) { derivation.add(step) }
+    }
+  }
+
+  panic("there's only so much to work out")
+}
+
+fn allowed_by(source: Source) -> List<Fact> {
+  match source {
+    :paper(paper) => [Fact.about(paper.pair.first, paper.pair.second, paper.verdict != :wrong)]
+    :fragment(_, fragment) =>
+      compare(fragment.face, fragment.crusted) + compare(fragment.crusted, fragment.face)
+  }
+}
+
+// A sign that's on one line means a sign on the other, and one that isn't doesn't.
+fn compare(line: Line, other: Line) -> List<Fact> {
+  signs.signs_of(line.script)
+    .map(sign => Fact { sign, options: if line.has[sign.place] { other } else { other.others() } })
+}
+
+fn Derivation.new() -> Derivation {
+  var entries = Map<(Sign, Script), List<Entry>>()
+  for script in 0..3 {
+    for sign in signs.signs_of(script) {
+      for offset in 1..3 { entries[(sign, (script + offset) % 3)] = [] }
+    }
+  }
+
+  Derivation { entries }
+}
+
+fn Derivation.known(self, sign: Sign, script: Script) -> [Entry] {
+  @entries.get((sign, script)) else panic("a sign is only matched in other scripts")
+}
+
+fn Derivation.add(edit self, step: Step) {
+  at = @steps.size
+  @routes.push(@route_to(step) + [at])
+  @steps.push(step)
+  for fact in readings_of(step.fact) {
+    @entries.get_or_insert((fact.sign, fact.options.script), [])
+      .push(Entry { at, options: fact.options })
+  }
+}
+
+// A fact can be read from either side. But it takes a step to say that a match leaves other signs
+// without its two.
+fn readings_of(fact: Fact) -> List<Fact> {
+  reversed = match fact.options.signs() {
+    [only] => [Fact.about(only, fact.sign, true)]
+    else => fact.options.others().signs().map(other => Fact.about(other, fact.sign, false))
+  }
+
+  [fact] + reversed
+}
+
+// The steps that lead to this one, in an order that keeps each near to where it's used.
+fn Derivation.route_to(self, step: Step) -> List<Size> {
+  var route = List<Size>()
+  for earlier in step.earlier {
+    for at in @routes[earlier] { route.push_unique(at) }
+  }
+
+  route
+}
+
+fn Derivation.is_new(self, fact: Fact) -> Bool {
+  @known(fact.sign, fact.options.script)
+    .all(entry => entry.options.signs().any(sign => not fact.options.has[sign.place]))
+}
+
+// Returns the steps that end in the conclusion, numbered afresh, if it has been reached.
+fn Derivation.steps_to(self, conclusion: Conclusion) -> List<Step>? {
+  for at, step in @steps {
+    for fact in steps.statements_of(conclusion) {
+      if not says(step.fact, fact) { continue }
+      route = @routes[at]
+      var found = route.map(on_route => Step {
+        ..@steps[on_route],
+        earlier: @steps[on_route].earlier.map(
+          earlier => route.find(earlier) else panic("it's on the route")
+        ),
+      })
+
+      found[found.size - 1].fact = fact  // The step may have said more than was asked.
+      return found
+    }
+  }
+
+  none
+}
+
+// Whether the first fact says the second outright. A match says nothing but itself.
+fn says(known: Fact, fact: Fact) -> Bool {
+  known == fact
+    or (known.sign == fact.sign
+      and known.options.script == fact.options.script
+      and known.options.size() > 1
+      and known.options.signs().all(sign => fact.options.has[sign.place]))
+}
+
+fn Derivation.next_steps(self) -> List<Step> {
+  var next = List<Step>()
+  for (sign, script), known in @entries {
+    options = left_by(known, script)
+    for other in options.signs() {
+      if @taken(sign, other) is some(step) { next.push(step) }
+    }
+
+    if @left(Fact { sign, options }) is some(step) { next.push(step) }
+  }
+
+  next.filter(step => @is_new(step.fact))
+}
+
+fn left_by(entries: [Entry], script: Script) -> Line {
+  var has = [true; word_count]
+  for place in 0..word_count { has[place] = entries.all(entry => entry.options.has[place]) }
+  Line { script, has }
+}
+
+// The sign can't mean the other, if that's been matched with something else.
+fn Derivation.taken(self, sign: Sign, other: Sign) -> Step? {
+  matched = try @known(other, sign.script).first_where(entry => entry.options.size() == 1)
+  taker = matched.options.signs()[0]
+  if taker == sign { return none }
+  Step { fact: Fact.about(sign, other, false), rule: :taken(taker), earlier: [matched.at] }
+}
+
+// Puts together what's known of a sign, once there are few enough options to follow by eye.
+fn Derivation.left(self, fact: Fact) -> Step? {
+  if not fact.has_few_options() or not @is_new(fact) { return none }
+
+  // The entries that take the most steps for what they cross out are the first to be spared.
+  known = @known(fact.sign, fact.options.script)
+    .sorted_by(entry => F64(@routes[entry.at].size) / F64(word_count - entry.options.size()))
+  var needed = copy known
+  for spare in known.reversed() {
+    rest = needed.filter(entry => entry != spare)
+    if left_by(rest, fact.options.script) == fact.options { needed = rest }
+  }
+
+  Step { fact, rule: :left, earlier: needed.map(entry => entry.at) }
+}
