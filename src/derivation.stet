@@ -150,6 +150,7 @@ fn Derivation.next_steps(self) -> List<Step> {
   var next = List<Step>()
   for (sign, script), known in @entries {
     options = left_by(known, script)
+    for via in @known(sign, 3 - sign.script - script) { next.append(@chains(sign, via, options)) }
     for other in options.signs() {
       if @taken(sign, other) is some(step) { next.push(step) }
     }
@@ -172,6 +173,39 @@ fn Derivation.taken(self, sign: Sign, other: Sign) -> Step? {
   taker = matched.options.signs()[0]
   if taker == sign { return none }
   Step { fact: Fact.about(sign, other, false), rule: :taken(taker), earlier: [matched.at] }
+}
+
+// Follows a sign by way of the third script, to its match or to cross out some of its options.
+fn Derivation.chains(self, sign: Sign, via: Entry, options: Line) -> List<Step> {
+  // If two signs have no option in common, then one has few, and the chain can start from that one.
+  if not (Fact { sign, options: via.options }).has_few_options() { return [] }
+  var found = options.signs()
+    .filter_map(other => @chain(sign, via, options.script, onward => not onward.has[other.place]))
+  if via.options.size() == 1
+      and @chain(sign, via, options.script, onward => onward.size() == 1) is some(step) {
+    found.insert(0, step)
+  }
+
+  found
+}
+
+// Goes on from each sign that this one may mean in the third script, by an entry that's useful.
+fn Derivation.chain(
+  self,
+  sign: Sign,
+  via: Entry,
+  script: Script,
+  is_useful: fn(Line) -> Bool,
+) -> Step? {
+  var has = [false; word_count], earlier: List<Size> = [via.at]
+  for middle in via.options.signs() {
+    useful = @known(middle, script).filter(entry => is_useful(entry.options))
+    onward = try useful.min_by(entry => (@routes[entry.at].size, entry.options.size()))
+    for other in onward.options.signs() { has[other.place] = true }
+    earlier.push_unique(onward.at)
+  }
+
+  Step { fact: Fact { sign, options: Line { script, has } }, rule: :chain(via.options), earlier }
 }
 
 // Puts together what's known of a sign, once there are few enough options to follow by eye.

@@ -1,4 +1,7 @@
+import random
+import ./grid { Grid }
 import ./helpers { line, pair, paper }
+import ./journal
 import ./steps { Rule }
 
 fn rules_for(listed: [Source], a: Str, b: Str) -> List<Rule> {
@@ -27,4 +30,37 @@ test "where simple steps fall short, it takes trying each case" {
     .signs()
     .flat_map(sign => [paper("ba", sign.glyph(), :wrong), paper("do", sign.glyph(), :wrong)])
   expect rules_for(listed, "ke", "<>") == [:cases]
+}
+
+test "two matches make a chain" {
+  listed = [paper("ra", "==", :link), paper("==", "EZ", :link)]
+  expect rules_for(listed, "ra", "EZ") == [:allowed, :allowed, :chain(line("=="))]
+}
+
+test "a chain can go by way of several signs" {
+  listed = [helpers.fragment(1, "li ra", "<> ##"), helpers.fragment(5, "<> ## ==", "AX EZ IV")]
+  expect rules_for(listed, "li", "OK") is [_, _, _, :chain(via)] and via.size() == 2
+}
+
+test "simple steps reach all that the grid's chains do" (seed: Int) {
+  set_time_limit(120s)
+  var rng = random.new(seed)
+  stone = helpers.new_game(seed).stone
+  var held =
+    rng.sample(List.filled_by(12, id => Source.fragment(id, stone.fragments[id])), rng.below(6))
+  for claimed in rng.sample(helpers.all_pairs(), rng.below(60)) {
+    verdict: journal.Verdict = if stone.truth.has(claimed) { :link } else { :wrong }
+    held.push(paper(claimed.first.glyph(), claimed.second.glyph(), verdict))
+  }
+
+  var grid = Grid.of(sources.evidence_in(held))
+  grid.follow_chains()
+  for asked in rng.sample(helpers.all_pairs(), 3) + rng.sample(stone.truth.matches(), 2) {
+    conclusion = Conclusion { pair: asked, is_match: stone.truth.has(asked) }
+    found = simple_steps(held, conclusion)
+    expect (found is not none) == (grid.pins(asked) or not grid.is_open(asked.first, asked.second))
+    if found is some(route) {
+      expect steps.check(route, route.flat_map(step => step.sources), conclusion)
+    }
+  }
 }

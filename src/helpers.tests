@@ -14,6 +14,13 @@ pub fn pair(a: Str, b: Str) -> Match {
   Match.between(sign(a), sign(b)) else panic("{a} and {b} are in the same script")
 }
 
+pub fn all_pairs() -> List<Match> {
+  [(0, 1), (0, 2), (1, 2)].flat_map(
+    ((first, second)) => signs.signs_of(first)
+      .flat_map(a => signs.signs_of(second).map(b => Match.joining(a, b)))
+  )
+}
+
 pub fn line(glyphs: Str) -> Line {
   found = glyphs.words().map(glyph => sign(glyph))
   var has = [false; word_count]
