@@ -1,4 +1,4 @@
-import ./helpers { after_three_guesses, after_three_studies }
+import ./helpers { after_three_guesses, after_three_studies, line, pair, paper }
 
 fn reply_to(typed: Str) -> Text {
   var session = after_three_studies()
@@ -36,7 +36,8 @@ test "why refuses mistakes as publish does" {
 }
 
 fn sources_in(reply: Str) -> List<Text> {
-  reply.lines()[2..].filter(line => line.starts_with("  ")).map(line => "{line.trim()}")
+  (grounds, _) = reply.cut_text("\nStep by step:")
+  grounds.lines()[2..].map(line => "{line.trim()}")
 }
 
 const fragment_1: Text = "fragment 1:  li ra  has the same words as  <> ##"
@@ -72,4 +73,44 @@ test "a wrong paper is a source too" {
   reply = session.respond("why ra EZ")
   expect reply.starts_with("Your evidence proves that ra means EZ.")
   expect sources_in(reply) == ["your paper that ra means ==", "Dr. Orlo's paper that == means EZ"]
+}
+
+test "the steps name what they follow from, and end in the conclusion" {
+  expect reply_to("w AX means |+") == """
+    Your evidence proves that |+ means AX.
+    That rests on:
+      fragment 2:  ke mu  has the same words as  == |+
+      fragment 3:  ke li  has the same words as  <> ==
+      Prof. Quill's paper that mu means AX
+    Step by step:
+      1. mu means == or |+, because mu is on fragment 2.
+      2. mu doesn't mean <> or ==, because fragment 3 has <> and == but not mu.
+      3. mu means |+, the only Wedge sign left for mu by steps 1 and 2.
+      4. mu means AX, as Prof. Quill's paper showed.
+      5. |+ means AX, because |+ means mu (step 3), and mu means AX (step 4).
+    """
+}
+
+test "the last step says just what was asked" {
+  expect reply_to("why ## li")
+    .ends_with("step:\n  1. li doesn't mean ##, because fragment 3 has li but not ##.")
+  expect reply_to("why ke AX")
+    .ends_with("\n  2. ke doesn't mean AX, because AX is taken by mu (step 1).")
+}
+
+test "a pair that's in the journal needs no steps" {
+  expect not reply_to("why mu AX").contains("Step")
+}
+
+test "a step that takes trying each case names every source" {
+  listed = line("<> ##")
+    .others()
+    .signs()
+    .flat_map(sign => [paper("ba", sign.glyph(), :wrong), paper("do", sign.glyph(), :wrong)])
+  conclusion = sources.conclude(listed, pair("ke", "<>")) else panic("the pair is open")
+  text = step_by_step(derivation.explain(listed, conclusion))
+  expect text.starts_with("  1. ke doesn't mean <>,")
+  expect text.contains("though that takes trying each case,")
+  expect listed.all(source => text.contains(in_full(source)))
+  expect text.lines().all(printed => printed.size <= 80)
 }
