@@ -30,7 +30,7 @@ pub fn explain(listed: [Source], conclusion: Conclusion) -> List<Step> {
 }
 
 // Returns none if simple steps fall short.
-fn simple_steps(listed: [Source], conclusion: Conclusion) -> List<Step>? {
+pub fn simple_steps(listed: [Source], conclusion: Conclusion) -> List<Step>? {
   var derivation = Derivation()
   for source in listed {
     for fact in allowed_by(source) {

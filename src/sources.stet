@@ -1,6 +1,7 @@
 // What a conclusion rests on: some of a scholar's fragments, and some papers in the journal.
 import ./clues { Clue, agrees, fits }
 import ./deduction
+import ./derivation
 import ./game { View }
 import ./journal { Paper }
 import ./reading { Reading }
@@ -102,7 +103,7 @@ pub fn choose(held: [Source], conclusion: Conclusion) -> List<Source> {
     true
   }
 
-  without_spares(eligible(held, conclusion), conclusion)
+  without_spares(on_short_route(eligible(held, conclusion), conclusion), conclusion)
 }
 
 fn eligible(held: [Source], conclusion: Conclusion) -> List<Source> {
@@ -112,6 +113,16 @@ fn eligible(held: [Source], conclusion: Conclusion) -> List<Source> {
   if force(papers, conclusion) { return papers }
   fragments = held.filter(source => not source.is_paper())
   if force(fragments, conclusion) { fragments } else { copy held }
+}
+
+// Many lists may do, so this looks for one that a few simple steps can explain.
+fn on_short_route(sources: [Source], conclusion: Conclusion) -> List<Source> {
+  claim every source in result { sources.has(source) }
+  claim if are_enough(sources, conclusion) { are_enough(result, conclusion) }
+
+  route = derivation.simple_steps(sources, conclusion) else []
+  used = sources.filter(source => route.any(step => step.sources.has(source)))
+  if force(used, conclusion) { used } else { copy sources }
 }
 
 // One pass will do, since a source that's needed is still needed once others have gone.

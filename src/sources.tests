@@ -1,5 +1,5 @@
 import ./game { Game }
-import ./helpers { new_game, pair }
+import ./helpers { new_game, pair, paper }
 
 // You study these fragments of stone 1, while the rivals study others.
 fn game_after(studies: [FragmentId]) -> Game {
@@ -34,4 +34,11 @@ test "fragments alone are preferred to a mix, the journal to both, and the pair'
   expect chosen(game, "mu", "|+") == ["|+ means AX", "mu means AX"]
   game.play(:publish(pair("mu", "|+")))
   expect chosen(game, "mu", "|+") == ["mu means |+"]
+}
+
+test "a chain of two papers is preferred to ruling out six other signs, wherever it comes" {
+  chain = [paper("ba", "AX", :link), paper("<>", "AX", :breakthrough)]
+  wrong = helpers.line("<>").others().signs().map(sign => paper("ba", sign.glyph(), :wrong))
+  held: List<Source> = if each(true, false) { chain + wrong } else { wrong + chain }
+  expect choose(held, Conclusion { pair: pair("ba", "<>"), is_match: true }) == chain
 }
