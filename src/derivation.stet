@@ -151,9 +151,7 @@ fn Derivation.next_steps(self) -> List<Step> {
   for (sign, script), known in @entries {
     options = left_by(known, script)
     for via in @known(sign, 3 - sign.script - script) { next.append(@chains(sign, via, options)) }
-    for other in options.signs() {
-      if @taken(sign, other) is some(step) { next.push(step) }
-    }
+    next.append(@taken(sign, options))
 
     if @left(Fact { sign, options }) is some(step) { next.push(step) }
   }
@@ -167,12 +165,31 @@ fn left_by(entries: [Entry], script: Script) -> Line {
   Line { script, has }
 }
 
-// The sign can't mean the other, if that's been matched with something else.
-fn Derivation.taken(self, sign: Sign, other: Sign) -> Step? {
-  matched = try @known(other, sign.script).first_where(entry => entry.options.size() == 1)
-  taker = matched.options.signs()[0]
-  if taker == sign { return none }
-  Step { fact: Fact.about(sign, other, false), rule: :taken(taker), earlier: [matched.at] }
+// Crosses out a sign that another has taken, or two that two others have between them.
+fn Derivation.taken(self, sign: Sign, options: Line) -> List<Step> {
+  var found = List<Step>()
+  others = signs.signs_of(sign.script).filter(other => other != sign)
+  for first in others {
+    for entry in @known(first, options.script) {
+      gone = entry.options
+      if gone.size() > 2 or not gone.signs().any(one => options.has[one.place]) { continue }
+
+      var takers = List<Sign>(), earlier = List<Size>()
+      for taker in others {
+        if @known(taker, gone.script).first_where(same => same.options == gone) is some(same) {
+          takers.push(taker)
+          earlier.push(same.at)
+        }
+      }
+
+      if takers.size == gone.size() {
+        fact = Fact { sign, options: gone.others() }
+        found.push(Step { fact, rule: :taken(gone, takers), earlier })
+      }
+    }
+  }
+
+  found
 }
 
 // Follows a sign by way of the third script, to its match or to cross out some of its options.

@@ -15,7 +15,8 @@ test "a fragment can rule a pair out in one step" {
 
 test "a sign that's taken leaves the other one on a fragment" {
   listed = [helpers.fragment(2, "ke mu", "== |+"), paper("ke", "==", :link)]
-  expect rules_for(listed, "mu", "|+") == [:allowed, :allowed, :taken(helpers.sign("ke")), :left]
+  expect rules_for(listed, "mu", "|+")
+    == [:allowed, :allowed, :taken(line("=="), [helpers.sign("ke")]), :left]
 }
 
 test "six wrong papers leave one sign" {
@@ -24,12 +25,8 @@ test "six wrong papers leave one sign" {
 }
 
 test "where simple steps fall short, it takes trying each case" {
-  // ba and do use up <> and ##, though nothing says which is which.
-  listed = line("<> ##")
-    .others()
-    .signs()
-    .flat_map(sign => [paper("ba", sign.glyph(), :wrong), paper("do", sign.glyph(), :wrong)])
-  expect rules_for(listed, "ke", "<>") == [:cases]
+  // Three signs use up three others, though nothing says which is which.
+  expect rules_for(helpers.confined("ba do li", "<> ## =="), "ke", "<>") == [:cases]
 }
 
 test "two matches make a chain" {
@@ -58,7 +55,7 @@ test "simple steps reach all that the grid's chains do" (seed: Int) {
   for asked in rng.sample(helpers.all_pairs(), 3) + rng.sample(stone.truth.matches(), 2) {
     conclusion = Conclusion { pair: asked, is_match: stone.truth.has(asked) }
     found = simple_steps(held, conclusion)
-    expect (found is not none) == (grid.pins(asked) or not grid.is_open(asked.first, asked.second))
+    if grid.pins(asked) or not grid.is_open(asked.first, asked.second) { expect found is not none }
     if found is some(route) {
       expect steps.check(route, route.flat_map(step => step.sources), conclusion)
     }

@@ -24,6 +24,16 @@ pub fn why(view: View, pair: Match) -> Text {
   "{grounds}\nStep by step:\n{step_by_step(derivation.explain(chosen, conclusion))}"
 }
 
+// Writes a list as a sentence would, as in "1, 2 and 3".
+fn series(items: [Text], conjunction: Str) -> Text {
+  if items.size < 2 { return items.join("") }
+  "{items[..items.size - 1].join(", ")} {conjunction} {items[items.size - 1]}"
+}
+
+fn one_of(listed: [Sign]) -> Text { series(listed.map(sign => "{sign.glyph()}"), "or") }
+
+fn all_of(listed: [Sign]) -> Text { series(listed.map(sign => "{sign.glyph()}"), "and") }
+
 fn step_by_step(found: [Step]) -> Text {
   List
     .filled_by(found.size, at => {
@@ -40,7 +50,7 @@ fn statement(fact: Fact) -> Text {
   "{first.glyph()} {verb(fact)} {second.glyph()}"
 }
 
-fn predicate(fact: Fact) -> Text { "{verb(fact)} {pages.alternatives(telling_signs(fact))}" }
+fn predicate(fact: Fact) -> Text { "{verb(fact)} {one_of(telling_signs(fact))}" }
 
 fn verb(fact: Fact) -> Str {
   if fact.has_few_options() { "means" } else { "doesn't mean" }
@@ -58,9 +68,10 @@ fn reason(step: Step) -> Text {
       :fragment(id, fragment) => fragment_reason(fact, id, fragment)
       :paper(paper) => "as {whose(paper)} showed"
     }
-    :taken(taker) => {
-      taken = pages.alternatives(telling_signs(fact))
-      "because {taken} is taken by {taker.glyph()} ({numbered("step", step.earlier)})"
+    :taken(gone, takers) => {
+      (is_or_are, how) = if takers.size == 1 { ("is", "") } else { ("are", " between them") }
+      cited = numbered("step", step.earlier.sorted())
+      "because {all_of(gone.signs())} {is_or_are} taken by {all_of(takers)}{how} ({cited})"
     }
     :left => {
       noun = if fact.options.size() == 1 { "sign" } else { "signs" }
@@ -68,7 +79,7 @@ fn reason(step: Step) -> Text {
       "the only {script_names[fact.options.script]} {noun} left for {fact.sign.glyph()} by {cited}"
     }
     :chain(via) => {
-      middle = pages.alternatives(via.signs())
+      middle = one_of(via.signs())
       start = "{fact.sign.glyph()} means {middle} ({numbered("step", step.earlier[..1])})"
       "because {start}, and {onward(fact, via)} ({numbered("step", step.earlier[1..].sorted())})"
     }
@@ -79,8 +90,7 @@ fn reason(step: Step) -> Text {
 fn fragment_reason(fact: Fact, id: FragmentId, fragment: Fragment) -> Text {
   glyph = fact.sign.glyph()
   if fact.has_few_options() { return "because {glyph} is on fragment {id + 1}" }
-  others = telling_signs(fact)
-  names = pages.series(others.map(other => "{other.glyph()}"), "and")
+  names = all_of(telling_signs(fact))
   if (fragment.face.signs() + fragment.crusted.signs()).has(fact.sign) {
     "because fragment {id + 1} has {glyph} but not {names}"
   } else {
@@ -91,7 +101,7 @@ fn fragment_reason(fact: Fact, id: FragmentId, fragment: Fragment) -> Text {
 // The second half of a chain, which goes on from the third script.
 fn onward(fact: Fact, via: Line) -> Text {
   if via.signs() is [middle] { return "{middle.glyph()} {predicate(fact)}" }
-  ends = pages.alternatives(telling_signs(fact))
+  ends = one_of(telling_signs(fact))
   "{if fact.has_few_options() { "each" } else { "none" }} of those means {ends}"
 }
 
@@ -120,7 +130,7 @@ pub fn in_brief(chosen: [Source]) -> Text {
 
 // Counts from 1, as in "fragments 2 and 3".
 fn numbered(noun: Str, indexes: [Int]) -> Text {
-  numbers = pages.series(indexes.map(index => "{index + 1}"), "and")
+  numbers = series(indexes.map(index => "{index + 1}"), "and")
   if indexes.size == 1 { "{noun} {numbers}" } else { "{noun}s {numbers}" }
 }
 
@@ -139,5 +149,5 @@ fn open_pair(evidence: [Clue], pair: Match) -> Text {
 
 fn could_mean(evidence: [Clue], sign: Sign, script: Script) -> Text {
   meanings = deduction.possible_meanings(evidence, sign, script)
-  "{sign.glyph()} could mean {pages.alternatives(meanings)}."
+  "{sign.glyph()} could mean {one_of(meanings)}."
 }

@@ -1,4 +1,4 @@
-import ./helpers { after_three_guesses, after_three_studies, line, pair, paper }
+import ./helpers { after_three_guesses, after_three_studies, confined, pair }
 
 fn reply_to(typed: Str) -> Text {
   var session = after_three_studies()
@@ -103,14 +103,20 @@ test "a pair that's in the journal needs no steps" {
 }
 
 test "a step that takes trying each case names every source" {
-  listed = line("<> ##")
-    .others()
-    .signs()
-    .flat_map(sign => [paper("ba", sign.glyph(), :wrong), paper("do", sign.glyph(), :wrong)])
+  listed = confined("ba do li", "<> ## ==")
   conclusion = sources.conclude(listed, pair("ke", "<>")) else panic("the pair is open")
   text = step_by_step(derivation.explain(listed, conclusion))
   expect text.starts_with("  1. ke doesn't mean <>,")
   expect text.contains("though that takes trying each case,")
   expect listed.all(source => text.contains(in_full(source)))
   expect text.lines().all(printed => printed.size <= 80)
+}
+
+test "two signs can take two others between them" {
+  listed = confined("ba do", "<> ##")
+  conclusion = sources.conclude(listed, pair("ke", "<>")) else panic("the pair is open")
+  expect step_by_step(derivation.explain(listed, conclusion)).lines().last_items(2) == [
+    " 13. ke doesn't mean <>,",
+    "     because <> and ## are taken by ba and do between them (steps 6 and 12).",
+  ]
 }

@@ -56,3 +56,10 @@ pub fn after_three_studies() -> Session { session_after(1, ["study 1", "study 2"
 pub fn after_three_guesses() -> Session {
   session_after(7, ["publish ra ==", "publish do |+", "publish |+ ET"])
 }
+
+// Wrong papers that leave these River signs with just these Wedge signs.
+pub fn confined(river: Str, wedge: Str) -> List<Source> {
+  river.words()
+    .list()
+    .flat_map(one => line(wedge).others().signs().map(other => paper(one, other.glyph(), :wrong)))
+}

@@ -2,7 +2,7 @@
 import unicode
 import ./game { View }
 import ./journal { Paper, Scholar, Verdict }
-import ./signs { Sign, script_names }
+import ./signs { script_names }
 
 const width = 80
 
@@ -50,14 +50,6 @@ pub fn help() -> Text {
 pub fn points(verdict: Verdict) -> Text {
   if verdict.credit > 0 { "+{verdict.credit}" } else { "{verdict.credit}" }
 }
-
-// Writes a list as a sentence would, as in "1, 2 and 3".
-pub fn series(items: [Text], conjunction: Str) -> Text {
-  if items.size < 2 { return items.join("") }
-  "{items[..items.size - 1].join(", ")} {conjunction} {items[items.size - 1]}"
-}
-
-pub fn alternatives(options: [Sign]) -> Text { series(options.map(sign => "{sign.glyph()}"), "or") }
 
 // Breaks a long sentence at its commas, so that no match or name is split between two lines.
 pub fn wrapped(sentence: Str, indent: Size) -> Text {

@@ -9,11 +9,11 @@ import ./sources { Conclusion, Source, all_agree }
 pub data Fact { sign: Sign, options: Line } where sign.script != options.script
 
 pub type Rule =
-  | allowed      // It's what a fragment or a paper allows.
-  | taken(Sign)  // This other sign has the one that's crossed out.
-  | left         // The earlier steps leave nothing else.
+  | allowed  // It's what a fragment or a paper allows.
+  | taken(Line, List<Sign>)  // One or two signs are taken, by as many others.
+  | left  // The earlier steps leave nothing else.
   | chain(Line)  // The sign means one of these in the third script, by the first earlier step.
-  | cases        // It takes trying each case.
+  | cases  // It takes trying each case.
 
 // `sources` and `earlier` are what the step names. `earlier` has positions in the list of steps.
 pub data Step { fact: Fact, rule: Rule, sources: List<Source> = [], earlier: List<Size> = [] }
