@@ -7,6 +7,7 @@ knows all that the others have read.
 import itertools
 import re
 
+from reasons import Evidence, name_of, unwrapped
 from solver import SCRIPT_NAMES, SCRIPTS, clue_of, forced
 
 SCHOLARS = ["You", "Dr. Orlo", "Prof. Quill"]
@@ -42,6 +43,8 @@ class Referee:
         self.fragments = {name: frozenset() for name in SCHOLARS}
         self.totals = {name: 0 for name in SCHOLARS}
         self.papers = {}  # The row that the glossary should have for each match that was claimed.
+        self.studied = {name: {} for name in SCHOLARS}  # The clue on each fragment, by its number.
+        self.discoveries = []  # What HOW IT WAS READ should list, with the author's evidence at the time.
 
     def expect(self, line):
         assert self.lines[0] == line, f"expected {line!r}, but got {self.lines[0]!r}"
@@ -57,6 +60,11 @@ class Referee:
 
     def provable(self, name):
         return forced(self.journal | self.fragments[name]) - self.papers.keys()
+
+    def evidence(self, name):
+        papers = {match: clue_of(match, self.price(match) > 0) for match in self.papers}
+        held = dict(sorted(self.studied[name].items())) | papers
+        return Evidence(held, {match: row[1] for match, row in self.papers.items()})
 
     def is_sure_of_others(self, name):
         own = self.fragments[name]
@@ -101,28 +109,52 @@ class Referee:
                 self.expect("")
         assert self.lines == ["", "With that, the journal settles every sign.", ""], self.lines
         self.check_glossary()
+        self.check_how_it_was_read()
 
     def check_prompt(self, round_number):
         provable = self.provable("You")
         news = f"You could prove {count_of(len(provable), 'unpublished match')}."
         self.expect(f"-- Round {round_number}: {self.scores()} --")
         self.expect((news if provable else "You can't prove anything new yet.") + " Your move?")
+        in_hint_order = []
         if self.take(r"  You can prove  .*"):
             hinted = set()
             while row := self.take(r"  (..) means (..) +(\+\d) +about (\d+\.\d) +(\d+)% likely"):
                 match = (row[1], row[2])
+                in_hint_order.append(match)
                 hinted.add((match, int(row[3])))
                 if self.is_sure_of_others("You"):
                     assert float(row[4]) == self.unlocked("You", match), row[0]
                     assert int(row[5]) == 100 * any(match in self.provable(rival) for rival in SCHOLARS[1:]), row[0]
             assert hinted == {(match, self.price(match)) for match in provable}, hinted
-        elif self.take(r"Nothing new is forced yet\. Fragment \d+ looks the most telling\."):
+        elif hint := self.take(r"Nothing new is forced yet\. Fragment \d+ looks the most telling\."):
             assert not provable
+            self.take(re.escape(hint[0]))  # A nudge would say the same.
+        self.check_questions(in_hint_order)
         while self.take(
             r"That has already been refuted\.|You've studied that one\. Type fragments to see it again\."
             r"|(You|Dr\. Orlo|Prof\. Quill) published that already, and only the first claim counts\."
         ):
             pass
+
+    def take_while(self, pattern):
+        return [found[0] for found in iter(lambda: self.take(pattern), None)]
+
+    def check_questions(self, in_hint_order):
+        """A nudge may follow a hint, and then any number of whys, including one about its match."""
+        evidence, nudged, answered = self.evidence("You"), {}, {}
+        if self.lines[0].startswith("Look for"):
+            best = max(in_hint_order, key=self.price)
+            self.expect(f"Look for {best[0]} in {name_of(best[1])}. That match would earn {self.price(best):+}.")
+            [sentence] = unwrapped(self.take_while("It follows from .*|  .*"), 2)
+            nudged[best] = evidence.read_brief(re.fullmatch(r"It follows from (.*)\.", sentence)[1])
+        while first := self.take(r"Your evidence .* (..) means (..)\."):
+            lines = [first[0]] + self.take_while("That rests on:|Step by step:| .*")
+            try:
+                answered[first.groups()] = evidence.check_why(first.groups(), lines)
+            except Exception as error:
+                raise AssertionError("\n".join(lines)) from error
+        assert nudged.items() <= answered.items()
 
     def check_study(self, name, number):
         face, script_name = self.faces[number - 1]
@@ -137,6 +169,7 @@ class Referee:
         clue = (frozenset(face.split()), frozenset(crusted), True)
         assert clue not in self.fragments[name]
         self.fragments[name] |= {clue}
+        self.studied[name][number] = clue
 
     def check_paper(self, name, match):
         assert match not in self.papers
@@ -160,6 +193,8 @@ class Referee:
             -3: "  Wrong: -3. Now everyone knows that those signs differ.",
         }[credit])
 
+        if is_proven and credit > 1:
+            self.discoveries.append((match, name, self.evidence(name)))
         self.totals[name] += credit
         self.journal |= {clue_of(match, credit > 0)}
         self.papers[match] = [text, name, "proven" if is_proven else "conjecture", f"{credit:+} {VERDICTS[credit]}"]
@@ -179,3 +214,11 @@ class Referee:
         else:
             result = "You win." if leaders == ["You"] else f"{leaders[0]} wins,"
         assert f"Final credit: {self.scores()}.\n{result}" in self.ending, self.ending
+
+    def check_how_it_was_read(self):
+        lines = unwrapped(self.how_it_was_read.splitlines(), 4)
+        assert len(lines) == len(self.discoveries), lines
+        for line, (match, name, evidence) in zip(lines, self.discoveries):
+            start = f"  {' means '.join(match)}, by {name}, from "
+            assert line.startswith(start) and line.endswith("."), line
+            evidence.check_sources(evidence.read_brief(line[len(start):-1]), match, True)

@@ -29,10 +29,18 @@ def matches_in(reading):
     return {match for word in reading for match in itertools.combinations(word, 2)}
 
 
+def words_that_fit(evidence):
+    return [word for word in itertools.product(*SCRIPTS) if all(fits(word, clue) for clue in evidence)]
+
+
+def is_possible(evidence):
+    return find_reading(words_that_fit(evidence), set(itertools.chain(*SCRIPTS))) is not None
+
+
 @functools.cache
 def forced(evidence):
     signs = set(itertools.chain(*SCRIPTS))
-    words = [word for word in itertools.product(*SCRIPTS) if all(fits(word, clue) for clue in evidence)]
+    words = words_that_fit(evidence)
     matches = matches_in(find_reading(words, signs))
     for a, b in sorted(matches):
         if (a, b) in matches:
