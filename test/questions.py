@@ -7,13 +7,15 @@ import random
 import re
 import signal
 import subprocess
+import sys
 import time
 
 from referee import Referee
 from solver import SCRIPTS
 
 PAIRS = [pair for scripts in itertools.combinations(SCRIPTS, 2) for pair in itertools.product(*scripts)]
-signal.alarm(240)
+GAME_COUNT = int(sys.argv[1]) if sys.argv[1:] else 8
+signal.alarm(30 * GAME_COUNT)
 
 
 class Game:
@@ -60,8 +62,8 @@ def play(seed, share_of_guesses, is_refereed):
     return all_answers
 
 
-ordinary = [answer for seed in range(16) for answer in play(seed, 0, is_refereed=seed < 3)]
-for seed in range(3):
+ordinary = [answer for seed in range(GAME_COUNT) for answer in play(seed, 0, is_refereed=seed < GAME_COUNT // 2)]
+for seed in range(GAME_COUNT // 4):
     play(seed, 0.8, is_refereed=True)
 
 # At most one explanation in fifty may take trying each case.

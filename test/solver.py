@@ -29,8 +29,14 @@ def matches_in(reading):
     return {match for word in reading for match in itertools.combinations(word, 2)}
 
 
+@functools.cache
+def misfits(clue):
+    return {word for word in itertools.product(*SCRIPTS) if not fits(word, clue)}
+
+
 def words_that_fit(evidence):
-    return [word for word in itertools.product(*SCRIPTS) if all(fits(word, clue) for clue in evidence)]
+    barred = set().union(*map(misfits, evidence))
+    return [word for word in itertools.product(*SCRIPTS) if word not in barred]
 
 
 def is_possible(evidence):
