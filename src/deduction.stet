@@ -24,9 +24,11 @@ pub fn rules_out(evidence: [Clue], pair: Match) -> Bool {
 // What the sign could still mean in another script.
 pub fn possible_meanings(evidence: [Clue], sign: Sign, script: Script) -> List<Sign> {
   require script != sign.script
-  claim every other: Sign {
-    result.has(other)
-      == (other.script == script and not is_ruled_out(evidence, Match.joining(sign, other)))
+  claim every other in result { other.script == script }
+  claim every other: Sign, pair: Match {
+    if other.script == script and Match.between(sign, other) == pair {
+      result.has(other) == not is_ruled_out(evidence, pair)
+    }
   }
 
   signs.signs_of(script).filter(other => not rules_out(evidence, Match.joining(sign, other)))

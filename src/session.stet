@@ -64,6 +64,9 @@ pub fn Session.respond(edit self, line: Str) -> Text uses nothing {
     identical(@game, old @game)
   }
 
+  // Asking for a reason or a nudge changes nothing at all.
+  claim if command.parse(line) returns :why(_) | :nudge { identical(self, old self) }
+
   // A rival's move is the one that they chose from their own view of the game as it stood.
   claim before Game.play(game, move) {
     game.turn == :you

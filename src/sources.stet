@@ -2,8 +2,8 @@
 import ./clues { Clue, agrees, fits }
 import ./deduction
 import ./derivation
-import ./game { View }
-import ./journal { Paper }
+import ./game { Game, View }
+import ./journal { Paper, Scholar }
 import ./reading { Reading }
 import ./signs { Match }
 import ./stone { Fragment, FragmentId }
@@ -28,6 +28,14 @@ pub fn Source.is_paper_on(self, pair: Match) -> Bool {
 
 // A scholar's fragments, by number, and then the papers, oldest first.
 pub fn held_by(view: View) -> List<Source> {
+  claim every source: Source {
+    result.has(source) == match source {
+      :fragment(id, fragment) =>
+        view.cleaned[id] == fragment.crusted and view.exhibits[id].face == fragment.face
+      :paper(paper) => view.papers.has(paper)
+    }
+  }
+
   var held = List<Source>()
   for id in 0..stone.fragment_count {
     if view.cleaned[id] is some(crusted) {
@@ -36,6 +44,36 @@ pub fn held_by(view: View) -> List<Source> {
   }
 
   held + view.papers.map(paper => Source.paper(paper))
+}
+
+// An explanation draws on just the evidence by which the game judges what a scholar can prove.
+pub proof fn sources_are_the_evidence(game: Game, me: Scholar, reading: Reading) {
+  claim if game.view(me) returns view
+      and held_by(view) returns held
+      and game.evidence(me) returns evidence {
+    all_agree(reading, held) == fits(reading, evidence)
+  }
+
+  if game.view(me) returns view
+      and held_by(view) returns held
+      and game.evidence(me) returns evidence {
+    prove every paper in game.papers { held.has(:paper(paper)) }
+    prove every study in game.studies {
+      if study.scholar == me {
+        held.has(:fragment(study.fragment, game.stone.fragments[study.fragment]))
+      }
+    }
+
+    prove every source in held { view.evidence.has(source.clue()) }
+    if all_agree(reading, held) {
+      prove every paper in game.papers { agrees(reading, paper.clue()) }
+      prove every study in game.studies {
+        if study.scholar == me { agrees(reading, game.stone.clue(study.fragment)) }
+      }
+
+      prove every clue in evidence { agrees(reading, clue) }
+    }
+  }
 }
 
 pub spec fn all_agree(reading: Reading, sources: [Source]) -> Bool {
@@ -49,10 +87,12 @@ pub spec fn are_enough(sources: [Source], conclusion: Conclusion) -> Bool {
   }
 }
 
+spec fn is_needed(left_out: Source, sources: [Source], conclusion: Conclusion) -> Bool {
+  not are_enough(sources.filter(source => source != left_out), conclusion)
+}
+
 pub spec fn are_all_needed(sources: [Source], conclusion: Conclusion) -> Bool {
-  every left_out in sources {
-    not are_enough(sources.filter(source => source != left_out), conclusion)
-  }
+  every source in sources { is_needed(source, sources, conclusion) }
 }
 
 pub fn evidence_in(sources: [Source]) -> List<Clue> {
@@ -132,10 +172,27 @@ fn without_spares(sources: [Source], conclusion: Conclusion) -> List<Source> {
   claim are_all_needed(result, conclusion)
 
   var kept = copy sources
-  for left_out in sources {
+  for at, left_out in sources {
+    invariant every source in kept { sources.has(source) }
+    invariant if are_enough(sources, conclusion) { are_enough(kept, conclusion) }
+    invariant every done in sources[..at] {
+      if kept.has(done) { is_needed(done, kept, conclusion) }
+    }
+
     rest = kept.filter(source => source != left_out)
+    prove every source in kept {
+      if is_needed(source, kept, conclusion) { is_needed(source, rest, conclusion) }
+    } by {
+      stays_needed(source, kept, rest, conclusion)
+    }
+
     if force(rest, conclusion) { kept = rest }
   }
 
   kept
+}
+
+proof fn stays_needed(left_out: Source, more: [Source], fewer: [Source], conclusion: Conclusion) {
+  require every source in fewer { more.has(source) }
+  claim if is_needed(left_out, more, conclusion) { is_needed(left_out, fewer, conclusion) }
 }

@@ -52,6 +52,12 @@ fn Fact.crossed_out(self) -> List<Match> {
   @options.others().signs().map(other => Match.joining(@sign, other))
 }
 
+fn Fact.clues(self) -> List<Clue> {
+  claim every reading: Reading { fits(reading, result) == @holds(reading) }
+
+  @crossed_out().map(pair => Clue.refuted(pair))
+}
+
 // Whether there's no way to read the stone that fits all that the step names, and not its fact.
 pub spec fn follows(step: Step, before: [Step]) -> Bool {
   (every at in step.earlier { at < before.size }) and every reading: Reading {
@@ -68,7 +74,14 @@ fn is_sound(step: Step, before: [Step]) -> Bool {
   if step.earlier.any(at => at >= before.size) { return false }
   var evidence = sources.evidence_in(step.sources)
   for at in step.earlier {
-    evidence.append(before[at].fact.crossed_out().map(pair => Clue.refuted(pair)))
+    invariant every reading: Reading {
+      if all_agree(reading, step.sources)
+          and every cited in step.earlier { before[cited].fact.holds(reading) } {
+        fits(reading, evidence)
+      }
+    }
+
+    evidence.append(before[at].fact.clues())
   }
 
   step.fact.crossed_out().all(pair => deduction.rules_out(evidence, pair))
