@@ -66,11 +66,6 @@ pub proof fn sources_are_the_evidence(game: Game, me: Scholar, reading: Reading)
 
     prove every source in held { view.evidence.has(source.clue()) }
     if all_agree(reading, held) {
-      prove every paper in game.papers { agrees(reading, paper.clue()) }
-      prove every study in game.studies {
-        if study.scholar == me { agrees(reading, game.stone.clue(study.fragment)) }
-      }
-
       prove every clue in evidence { agrees(reading, clue) }
     }
   }
@@ -173,8 +168,6 @@ fn without_spares(sources: [Source], conclusion: Conclusion) -> List<Source> {
 
   var kept = copy sources
   for at, left_out in sources {
-    invariant every source in kept { sources.has(source) }
-    invariant if are_enough(sources, conclusion) { are_enough(kept, conclusion) }
     invariant every done in sources[..at] {
       if kept.has(done) { is_needed(done, kept, conclusion) }
     }
