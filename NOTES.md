@@ -1,9 +1,10 @@
 # Notes
 
 ## Open questions
-The owner has accepted the six earlier answers, which are now among the rules below. These two were decided here.
+The owner has accepted the six earlier answers, which are now among the rules below. These three were decided here.
 
 - **Does "the same list every time" hold as the evidence grows?** No. The same evidence always gives the same sources, in whatever order the fragments were studied. A new fragment or paper may change the list, as it has to once the journal alone is enough.
+- **Is "two signs are taken by two others between them" simple enough for a step?** Yes, as a kind of sign that's taken. Without it, over twice as many pairs would be ruled out only by trying each case.
 - **Which explanations count toward "one in fifty"?** Those with steps, for any pair that you could ask about at any prompt of a game that's played by its hints. Proved and ruled-out pairs are counted apart, so that the many easy refusals can't hide hard proofs.
 
 ## Rules that must always hold
@@ -35,10 +36,11 @@ The owner has accepted the six earlier answers, which are now among the rules be
 
 ### Explanations
 - A conclusion's sources are fragments that the scholar has studied and papers in the journal, wrong ones included. They're enough to force it, and none can be left out.
+- Where several lists would do, one that takes few steps is preferred.
 - A pair that's in the journal rests on its own paper alone. Otherwise no fragment is listed if the journal alone is enough, and failing that, no paper if the fragments alone are. Fragments come first, by number, and then papers, oldest first, with their authors.
 - `why` reads its signs and refuses mistakes as `publish` does. It says whether your evidence proves the pair, rules it out or leaves it open, with the signs in a paper's order.
 - For an open pair, it lists exactly what each sign could still mean in the other's script. Otherwise it lists the sources, with both lines of each fragment, and then numbered steps, unless the pair is in the journal.
-- A step states one fact, and names the sources or earlier steps that it follows from: what a fragment or paper allows, a sign that's taken, what's left, or a chain through the third script. Every source is used, and every step leads to the conclusion, which is the last.
+- A step states one fact, and names the sources or earlier steps that it follows from: what a fragment or paper allows, a sign that's taken (or two, by two others between them), what's left, or a chain through the third script. Every source is used, and every step leads to the conclusion, which is the last.
 - Where such steps fall short, the last says that it takes trying each case. In ordinary games, at most one explanation in fifty does.
 - `nudge` takes the unpublished match that you can prove which earns most, and the first in `hint`'s order on a tie. It gives the first sign, the script to look in, the credit and the sources that `why` would give, with fragments by number alone. It doesn't state the match. With nothing to prove, it says what `hint` says.
 - HOW IT WAS READ comes between the glossary's table and THE STONE READS, also after `quit`. It has each link and breakthrough that was published as proven, in order, with its author and its sources among what they held just before, fragments by number alone. With nothing to list, there's no heading.

@@ -22,9 +22,20 @@ The last two share only `ke` and `==`, so those match, and `mu` must be `|+`. Me
 | A *footnote*, which already follows from the journal | +1 |
 | A wrong claim | -3 |
 
-When the journal settles every sign, the glossary credits each discovery, you get to read the text, and the most credit wins.
+When the journal settles every sign, the glossary credits each discovery and shows what each proven link and breakthrough rested on, you get to read the text, and the most credit wins.
 
-`fragments`, `notes`, `journal`, `hint` and `help` don't use your turn, and `quit` shows the answer. `s`, `p`, `f`, `n` and `j` are short for study, publish, fragments, notes and journal.
+`fragments`, `notes`, `journal`, `hint`, `nudge`, `why` and `help` don't use your turn, and `quit` shows the answer. `s`, `p`, `f`, `n`, `j` and `w` are short for study, publish, fragments, notes, journal and why.
+
+If you're stuck, `nudge` says which sign to look at, and which fragments and papers to use. `why` says whether your evidence proves a pair, rules it out or leaves it open. Here's `why mu |+`:
+
+    Your evidence proves that mu means |+.
+    That rests on:
+      fragment 2:  ke mu  has the same words as  == |+
+      fragment 3:  ke li  has the same words as  <> ==
+    Step by step:
+      1. mu means == or |+, because mu is on fragment 2.
+      2. mu doesn't mean <> or ==, because fragment 3 has <> and == but not mu.
+      3. mu means |+, the only Wedge sign left for mu by steps 1 and 2.
 
 Before each move, a rival imagines readings that fit their own evidence, and works out what a claim would let the others prove from the fragments that they were seen to take. Dr. Orlo never guesses, and sits on a match that would give too much away. Prof. Quill publishes sooner, and sometimes risks a conjecture.
 
@@ -46,6 +57,13 @@ These cover every call that returns. Only the solver's search is also proved not
 - A rival never chooses to repeat a study or a claim, and one who takes no chances publishes only what they can prove.
 - The count that's recorded as a paper's Unlocked is the number of unpublished matches that it newly let another scholar prove. It's 0 for the paper that ends the game.
 
+**Explanations**
+- A pair is found to be proved, ruled out or open just when it is, by the same evidence that judges your claims. The meanings that are found for a sign are just those that it could still have.
+- The sources that are chosen for a conclusion are among the scholar's own, they force it, and none can be left out. They're the pair's own paper if that's enough, or else just papers if the journal is enough, or else just fragments if those are.
+- Each step follows from the sources and earlier steps that it names. Every source is named, every step but the last is named by a later one, and the last is the conclusion. That's checked on every call, by the proved solver, and the program would stop before it showed steps that failed.
+- What's recorded for HOW IT WAS READ is what each paper's author held just before publishing.
+- `why` and `nudge` change nothing, not even the rivals' random numbers. Like every reply, they keep the secrets below.
+
 **Secrets**
 - The view that a scholar is given doesn't depend on the answer, or on what's under a crust that they haven't cleaned, except through the journal. A paper tells only its author, match, verdict and basis, and a breakthrough's noun.
 - Until the game ends or you quit, the opening and each reply depend only on your view, what you typed, and each rival's move, estimate and whether they're holding back. Those three do come from the rival's own evidence, so they can hint at it.
@@ -55,6 +73,9 @@ These cover every call that returns. Only the solver's search is also proved not
 - That making a stone soon finds one that can be read, and that a fragment's lines spell out its verse.
 - That a rival always comes up with a move, which temper each has, how good their choices are, and when they're said to hold back.
 - The estimates, in remarks and hints. The deduction inside them is proved to find just the forced matches, given a reading that fits. What it's given and what's counted are tested: an estimate has to be exact when its maker knows all that the others have read. Otherwise it's an average over 24 imagined readings, and may be off.
+- That steps which pass the check are always found, that each is simple enough to check by eye, and that at most one explanation in fifty takes trying each case. Over 300 games played by their hints, that was none of 6,222 proofs, and 1 in 580 of the pairs that were ruled out.
+- Which match a nudge picks, which papers HOW IT WAS READ lists, the order of the sources, and that the words of all three are true to what was worked out. test/questions.py asks about every pair in whole games, and test/reasons.py checks a sample of the printed replies, a step at a time. slow/many_questions.sh plays more games.
+- That lines fit 80 columns, and that a reply takes under a second. test/crowded_journal.stet tries up to 100 wrong claims.
 - Reading what you type, and that the program prints the replies and nothing more than the seed.
 - That the printed words are true to the record, including "proven", the hints, the winner and the glossary. test/play.py plays whole games against the built program. test/referee.py, which has a solver of its own, works out what each prompt, announcement, hinted price and glossary row should be.
 - That "forced", as the proofs define it, means what it should. It's compared with trying every pairing where three words are given, and with the referee's solver on whole games.
