@@ -40,11 +40,14 @@ pub fn simple_steps(listed: [Source], conclusion: Conclusion) -> List<Step>? {
 
   for _ in 0..most_rounds {
     if derivation.steps_to(conclusion) is some(found) { return found }
-    next = derivation.next_steps()
+    closing = derivation.closing_steps(conclusion)
+    next = closing + derivation.next_steps()
     lengths = next.map(step => derivation.route_to(step).size)
     shortest = try lengths.min()
     for at, step in next {
-      if lengths[at] == shortest and derivation.is_new(step.fact) { derivation.add(step) }
+      if lengths[at] == shortest and (at < closing.size or derivation.is_new(step.fact)) {
+        derivation.add(step)
+      }
     }
   }
 
@@ -146,13 +149,18 @@ fn says(known: Fact, fact: Fact) -> Bool {
       and known.options.signs().all(sign => fact.options.has[sign.place]))
 }
 
+// If both signs have other matches, it's no news that they differ, but a step still has to say so.
+fn Derivation.closing_steps(self, conclusion: Conclusion) -> List<Step> {
+  if conclusion.is_match { return [] }
+  steps.statements_of(conclusion).flat_map(fact => @taken(fact.sign, fact.options.others()))
+}
+
 fn Derivation.next_steps(self) -> List<Step> {
   var next = List<Step>()
   for (sign, script), known in @entries {
     options = left_by(known, script)
     for via in @known(sign, 3 - sign.script - script) { next.append(@chains(sign, via, options)) }
     next.append(@taken(sign, options))
-
     if @left(Fact { sign, options }) is some(step) { next.push(step) }
   }
 

@@ -29,6 +29,12 @@ test "where simple steps fall short, it takes trying each case" {
   expect rules_for(helpers.confined("ba do li", "<> ## =="), "ke", "<>") == [:cases]
 }
 
+test "a pair is ruled out when both of its signs have other matches" {
+  held = [paper("ba", "<>", :link), paper("do", "##", :link)]
+  found = simple_steps(held, Conclusion { pair: pair("ba", "##"), is_match: false })
+  expect found is some([_, last]) and last.rule is :taken(_, _)
+}
+
 test "two matches make a chain" {
   listed = [paper("ra", "==", :link), paper("==", "EZ", :link)]
   expect rules_for(listed, "ra", "EZ") == [:allowed, :allowed, :chain(line("=="))]
