@@ -1,5 +1,4 @@
 // What a scholar can know, and what it means for a reading to agree with it.
-import arrays
 import ./reading { Reading }
 import ./signs { Match, Script, Sign, signs_of, word_count }
 
@@ -17,7 +16,9 @@ pub fn Line.size(self) -> Size { @has.count(has => has) }
 
 // The rest of the script's signs.
 pub fn Line.others(self) -> Line {
-  Line { script: @script, has: arrays.map(@has, has => not has) }
+  var has = @has
+  for place in 0..word_count { has[place] = not @has[place] }
+  Line { script: @script, has }
 }
 
 pub Line is Shown {
