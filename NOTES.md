@@ -1,11 +1,7 @@
 # Notes
 
 ## Open questions
-The owner has accepted the six earlier answers, which are now among the rules below. These three were decided here.
-
-- **Does "the same list every time" hold as the evidence grows?** No. The same evidence always gives the same sources, in whatever order the fragments were studied. A new fragment or paper may change the list, as it has to once the journal alone is enough.
-- **Is "two signs are taken by two others between them" simple enough for a step?** Yes, as a kind of sign that's taken. Without it, over twice as many pairs would be ruled out only by trying each case.
-- **Which explanations count toward "one in fifty"?** Those with steps, for any pair that you could ask about at any prompt of a game that's played by its hints. Proved and ruled-out pairs are counted apart, so that the many easy refusals can't hide hard proofs.
+- **May `why` point to a fragment that settles a pair only because of what's really under its crust?** No, since that would break rule 8. The ticket asks for the lowest fragment that would settle the pair, but on the first turn of stone 1, answering `why ba <>` with fragment 1 (`li ra`) would tell you for free that `<>` is under its crust. So `why` points only to a fragment that's sure to settle the pair, whatever your evidence allows its crust to hide. It may therefore pass over a lower number that would have turned out to work, or point to none. All the ticket's cases come out as written. To have it name those lucky fragments too, the owner would have to give up rule 8.
 
 ## Rules that must always hold
 1. Each sign has exactly one counterpart in each other script.
@@ -16,6 +12,8 @@ The owner has accepted the six earlier answers, which are now among the rules be
 6. Every stone can be read without guessing, and every game comes to an end.
 7. An explanation never lies: its sources force its conclusion, and each step follows from what it names.
 8. `why` and `nudge` tell me nothing beyond my own evidence, and asking changes nothing in the game.
+9. If `why` points to a fragment and I study it next, the pair is no longer open.
+10. `why` never points to a fragment that I've already studied.
 
 ## Other rules
 - You move first, then Dr. Orlo, then Prof. Quill. Nobody may pass.
@@ -36,12 +34,13 @@ The owner has accepted the six earlier answers, which are now among the rules be
 
 ### Explanations
 - A conclusion's sources are fragments that the scholar has studied and papers in the journal, wrong ones included. They're enough to force it, and none can be left out.
-- Where several lists would do, one that takes few steps is preferred.
+- Where several lists would do, one that takes few steps is preferred. The same evidence always gives the same list, in whatever order the fragments were studied, but a new fragment or paper may change it.
 - A pair that's in the journal rests on its own paper alone. Otherwise no fragment is listed if the journal alone is enough, and failing that, no paper if the fragments alone are. Fragments come first, by number, and then papers, oldest first, with their authors.
 - `why` reads its signs and refuses mistakes as `publish` does. It says whether your evidence proves the pair, rules it out or leaves it open, with the signs in a paper's order.
 - For an open pair, it lists exactly what each sign could still mean in the other's script. Otherwise it lists the sources, with both lines of each fragment, and then numbered steps, unless the pair is in the journal.
+- An open pair's reply ends, unindented, with "Studying fragment 4 would settle it." That's the lowest fragment that you haven't studied which, added to your evidence, proves the pair or rules it out in every reading that fits that evidence. Chains count, and it doesn't matter whether a rival has studied it. If there's none, the line is "I can't point to a fragment that would settle it."
 - A step states one fact, and names the sources or earlier steps that it follows from: what a fragment or paper allows, a sign that's taken (or two, by two others between them), what's left, or a chain through the third script. Every source is used, and every step leads to the conclusion, which is the last.
-- Where such steps fall short, the last says that it takes trying each case. In ordinary games, at most one explanation in fifty does.
+- Where such steps fall short, the last says that it takes trying each case. In ordinary games, at most one explanation in fifty does. That's counted over those with steps, for every pair at every prompt of a game that's played by its hints, with proved and ruled-out pairs apart.
 - `nudge` takes the unpublished match that you can prove which earns most, and the first in `hint`'s order on a tie. It gives the first sign, the script to look in, the credit and the sources that `why` would give, with fragments by number alone. It doesn't state the match. With nothing to prove, it says what `hint` says.
 - HOW IT WAS READ comes between the glossary's table and THE STONE READS, also after `quit`. It has each link and breakthrough that was published as proven, in order, with its author and its sources among what they held just before, fragments by number alone. With nothing to list, there's no heading.
 - Lines fit 80 columns, and each reply takes under a second, even with a journal full of wrong claims.
