@@ -1,4 +1,5 @@
 // Answers `why`. It's drawn from the player's own View, so it knows no more than they do.
+import ./advice
 import ./clues { Clue, Line }
 import ./deduction
 import ./derivation
@@ -12,7 +13,7 @@ import ./stone { Fragment, FragmentId }
 
 pub fn why(view: View, pair: Match) -> Text {
   held = sources.held_by(view)
-  conclusion = sources.conclude(held, pair) else return open_pair(view.evidence, pair)
+  conclusion = sources.conclude(held, pair) else return open_pair(view, pair)
   chosen = sources.choose(held, conclusion)
   grounds = """
     Your evidence {if conclusion.is_match { "proves" } else { "rules out" }} that {pair}.
@@ -139,15 +140,23 @@ fn whose(paper: Paper) -> Text {
   if paper.verdict == :wrong { "{owner} wrong paper" } else { "{owner} paper" }
 }
 
-fn open_pair(evidence: [Clue], pair: Match) -> Text {
+fn open_pair(view: View, pair: Match) -> Text {
   """
     Your evidence leaves open whether {pair}.
-      {could_mean(evidence, pair.first, pair.second.script)}
-      {could_mean(evidence, pair.second, pair.first.script)}
+      {could_mean(view.evidence, pair.first, pair.second.script)}
+      {could_mean(view.evidence, pair.second, pair.first.script)}
+    {what_to_study(view, pair)}
     """
 }
 
 fn could_mean(evidence: [Clue], sign: Sign, script: Script) -> Text {
   meanings = deduction.possible_meanings(evidence, sign, script)
   "{sign.glyph()} could mean {one_of(meanings)}."
+}
+
+fn what_to_study(view: View, pair: Match) -> Text {
+  match advice.fragment_to_settle(view, pair) {
+    some(id) => "Studying fragment {id + 1} would settle it."
+    none => "I can't point to a fragment that would settle it."
+  }
 }

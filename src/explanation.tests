@@ -1,4 +1,4 @@
-import ./helpers { after_three_guesses, after_three_studies, confined, pair }
+import ./helpers { after_three_guesses, after_three_studies, confined, pair, session_after }
 
 fn reply_to(typed: Str) -> Text {
   var session = after_three_studies()
@@ -18,6 +18,7 @@ test "an open pair lists what each sign could mean, whether or not it's true" {
     "Your evidence leaves open whether ba means {wedge}.",
     `  ba could mean /\, >> or ::.`,
     "  {wedge} could mean ba, do or so.",
+    "Studying fragment 4 would settle it.",
   ]
 }
 
@@ -26,7 +27,58 @@ test "an open pair's lists take chains into account" {
     "Your evidence leaves open whether <> means EZ.",
     "  <> could mean EZ, IV, OK, UL, YR or ET.",
     `  EZ could mean <>, ##, /\, ==, >> or ::.`,
+    "I can't point to a fragment that would settle it.",
   ]
+}
+
+const no_fragment: Text = "\nI can't point to a fragment that would settle it."
+
+fn points_to(reply: Str, number: Int) -> Bool {
+  reply.ends_with("\nStudying fragment {number} would settle it.")
+}
+
+test "the fragment that why points to may prove the pair or rule it out" {
+  var session = after_three_studies()
+  expect points_to(session.respond(each("why ba >>", "why :: ba")), 4)
+  _ = session.respond("study 4")
+  expect session.respond("why ba >>").starts_with("Your evidence proves")
+  expect session.respond("why :: ba").starts_with("Your evidence rules out")
+}
+
+test "a fragment may settle a pair with the help of a paper" {
+  expect points_to(reply_to("why so UL"), 11)
+}
+
+test "or by a chain, though it shows neither sign" {
+  var session = session_after(1, ["study 1", "study 2", "study 3", "publish mu |+", "study 7"])
+  expect points_to(session.respond("why do ::"), 4)
+  _ = session.respond("study 4")
+  expect session.respond("why do ::").starts_with("Your evidence proves")
+}
+
+test "of two fragments that would settle a pair, why takes the lower" {
+  var session = session_after(7, ["study 2"])
+  expect points_to(session.respond("why mu <>"), 3)
+  _ = session.respond("study {each(3, 4)}")
+  expect not session.respond("why mu <>").contains("leaves open")
+}
+
+test "on the first turn, no fragment is sure to settle any pair" {
+  var session = session_after(1, [])
+  for asked in helpers.all_pairs() { expect session.respond("why {asked}").ends_with(no_fragment) }
+}
+
+test "why passes over a fragment that would settle the pair only by luck" {
+  // Fragment 10 turns out to rule out both pairs, but to say so would give away what it hides.
+  var session = after_three_studies()
+  expect session.respond("why ba EZ").ends_with(no_fragment)
+  expect points_to(session.respond("why ba UL"), 11)
+  _ = session.respond("study 10")
+  expect session.respond("why ba {each("EZ", "UL")}").starts_with("Your evidence rules out")
+}
+
+test "only an open pair's reply says what to study" {
+  expect not reply_to(each("why mu |+", "why li ##", "why mu AX", "why ke")).contains("settle it")
 }
 
 test "why refuses mistakes as publish does" {

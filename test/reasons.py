@@ -1,7 +1,8 @@
 """Checks the printed words of why, nudge and HOW IT WAS READ against NOTES.md's rules.
 
 A source is a fragment's number or a paper's match, and `held` maps each one to its clue, in the
-order that they should be listed. `authors` has each paper's author.
+order that they should be listed. `authors` has each paper's author, and `exhibits` has each
+fragment's face and the script under its crust.
 """
 import functools
 import itertools
@@ -49,9 +50,13 @@ def is_enough(clues, match, is_true):
     return not is_possible(clues | {clue_of(match, not is_true)})
 
 
+def is_open(clues, match):
+    return not is_enough(clues, match, False) and not is_enough(clues, match, True)
+
+
 class Evidence:
-    def __init__(self, held, authors):
-        self.held, self.authors = held, authors
+    def __init__(self, held, authors, exhibits):
+        self.held, self.authors, self.exhibits = held, authors, exhibits
 
     def forces(self, sources, match, is_true):
         return is_enough(frozenset(self.held[source] for source in sources), match, is_true)
@@ -88,6 +93,15 @@ class Evidence:
         elif self.forces(self.held.keys() - papers, match, is_true):
             assert papers.isdisjoint(listed)
 
+    def what_to_study(self, match):
+        clues = frozenset(self.held.values())
+        for number, (face, script_name) in enumerate(self.exhibits, 1):
+            face, script = frozenset(face.split()), SCRIPTS[SCRIPT_NAMES.index(script_name)]
+            finds = [(face, frozenset(line), True) for line in itertools.combinations(script, len(face))]
+            if number not in self.held and not any(is_open(clues | {find}, match) for find in finds):
+                return f"Studying fragment {number} would settle it."
+        return "I can't point to a fragment that would settle it."
+
     def check_why(self, match, lines):
         """Returns the sources, or None for an open pair."""
         text = " means ".join(match)
@@ -97,6 +111,7 @@ class Evidence:
             for sign, other in [match, match[::-1]]:
                 meanings = [one for one in script_of(other) if not self.forces(self.held, joined(sign, one), False)]
                 expected.append(f"  {sign} could mean {series(meanings, 'or')}.")
+            expected.append(self.what_to_study(match))
             assert lines == expected, expected
             return None
 

@@ -64,7 +64,7 @@ class Referee:
     def evidence(self, name):
         papers = {match: clue_of(match, self.price(match) > 0) for match in self.papers}
         held = dict(sorted(self.studied[name].items())) | papers
-        return Evidence(held, {match: row[1] for match, row in self.papers.items()})
+        return Evidence(held, {match: row[1] for match, row in self.papers.items()}, self.faces)
 
     def is_sure_of_others(self, name):
         own = self.fragments[name]
@@ -149,7 +149,7 @@ class Referee:
             [sentence] = unwrapped(self.take_while("It follows from .*|  .*"), 2)
             nudged[best] = evidence.read_brief(re.fullmatch(r"It follows from (.*)\.", sentence)[1])
         while first := self.take(r"Your evidence .* (..) means (..)\."):
-            lines = [first[0]] + self.take_while("That rests on:|Step by step:| .*")
+            lines = [first[0]] + self.take_while(r"That rests on:|Step by step:| .*|.* would settle it\.")
             try:
                 answered[first.groups()] = evidence.check_why(first.groups(), lines)
             except Exception as error:
