@@ -69,19 +69,11 @@ pub proof fn advice_pays_off(now: Game, later: Game, me: Scholar, pair: Match) {
       and later.evidence(me) returns evidence
       and later.has_studied(me, id) {
     spec found = now.stone.fragments[id]
-    prove view.exhibits[id].face == found.face
-      and view.exhibits[id].crusted_script == found.crusted.script
-    prove would_settle(:parallel(found.face, found.crusted), view.evidence, pair)
-    prove evidence.has(:parallel(found.face, found.crusted))
     prove every clue in view.evidence { evidence.has(clue) }
     prove every reading: Reading {
       if fits(reading, evidence) {
         fits(reading, view.evidence) and agrees(reading, :parallel(found.face, found.crusted))
       }
-    }
-
-    prove every reading: Reading {
-      if fits(reading, evidence) { reading.has(pair) == later.stone.truth.has(pair) }
     }
   }
 }
@@ -123,8 +115,6 @@ fn lines_of(script: Script, size: Size) -> List<Line> {
     longer = lines.map(line => with_sign(line, place, true))
     prove every line: Line {
       if line.has[place] and lines.has(with_sign(line, place, false)) { longer.has(line) }
-    } by {
-      prove with_sign(with_sign(line, place, false), place, true) == line
     }
 
     lines.append(longer)

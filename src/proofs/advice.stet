@@ -4,6 +4,7 @@ part of advice
 proof fn same_words_same_size(reading: Reading, a: Line, b: Line) {
   claim if have_same_words(reading, a, b) { a.size() == b.size() }
 
+  // Neither line is longer than the other.
   if have_same_words(reading, a, b) {
     is_no_longer(reading, a, b)
     is_no_longer(reading, b, a)
