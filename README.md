@@ -37,6 +37,15 @@ If you're stuck, `nudge` says which sign to look at, and which fragments and pap
       2. mu doesn't mean <> or ==, because fragment 3 has <> and == but not mu.
       3. mu means |+, the only Wedge sign left for mu by steps 1 and 2.
 
+If the pair is open, `why` says what to study. Here's `why ba >>`:
+
+    Your evidence leaves open whether ba means >>.
+      ba could mean /\, >> or ::.
+      >> could mean ba, do or so.
+    Studying fragment 4 would settle it.
+
+That's the lowest fragment that you haven't studied which is sure to prove the pair or rule it out, whatever is under its crust. If there's none, the line is "I can't point to a fragment that would settle it." A study may still settle the pair by luck, but `why` can't see under a crust any more than you can.
+
 Before each move, a rival imagines readings that fit their own evidence, and works out what a claim would let the others prove from the fragments that they were seen to take. Dr. Orlo never guesses, and sits on a match that would give too much away. Prof. Quill publishes sooner, and sometimes risks a conjecture.
 
 ## What's proved
@@ -59,6 +68,7 @@ These cover every call that returns. Only the solver's search is also proved not
 
 **Explanations**
 - A pair is found to be proved, ruled out or open just when it is, by the same evidence that judges your claims. The meanings that are found for a sign are just those that it could still have.
+- The fragment that's found for an open pair is one that you haven't studied, and once you have, the pair is proved or ruled out, whatever the rivals do meanwhile. It's the lowest that would settle the pair whatever your evidence allows its crust to hide, and none is found only if there's no such fragment.
 - The sources that are chosen for a conclusion are among the scholar's own, they force it, and none can be left out. They're the pair's own paper if that's enough, or else just papers if the journal is enough, or else just fragments if those are.
 - Each step follows from the sources and earlier steps that it names. Every source is named, every step but the last is named by a later one, and the last is the conclusion. That's checked on every call, by the proved solver, and the program would stop before it showed steps that failed.
 - What's recorded for HOW IT WAS READ is what each paper's author held just before publishing.
@@ -74,7 +84,7 @@ These cover every call that returns. Only the solver's search is also proved not
 - That a rival always comes up with a move, which temper each has, how good their choices are, and when they're said to hold back.
 - The estimates, in remarks and hints. The deduction inside them is proved to find just the forced matches, given a reading that fits. What it's given and what's counted are tested: an estimate has to be exact when its maker knows all that the others have read. Otherwise it's an average over 24 imagined readings, and may be off.
 - That steps which pass the check are always found, that each is simple enough to check by eye, and that at most one explanation in fifty takes trying each case. Over 300 games played by their hints, that was none of 6,222 proofs, and about 1 in 720 of those that ruled a pair out.
-- Which match a nudge picks, which papers HOW IT WAS READ lists, the order of the sources, and that the words of all three are true to what was worked out. test/questions.py asks about every pair in whole games, and test/reasons.py checks a sample of the printed replies, a step at a time. slow/many_questions.sh plays more games.
+- Which match a nudge picks, which papers HOW IT WAS READ lists, the order of the sources, and that the words of all three are true to what was worked out, including the line that says what to study. test/questions.py asks about every pair in whole games, and test/reasons.py checks a sample of the printed replies, a step at a time. slow/many_questions.sh plays more games.
 - That lines fit 80 columns, and that a reply takes under a second. test/crowded_journal.stet tries up to 100 wrong claims.
 - Reading what you type, and that the program prints the replies and nothing more than the seed.
 - That the printed words are true to the record, including "proven", the hints, the winner and the glossary. test/play.py plays whole games against the built program. test/referee.py, which has a solver of its own, works out what each prompt, announcement, hinted price and glossary row should be.
