@@ -49,43 +49,48 @@ That's the lowest fragment that you haven't studied which is sure to prove the p
 Before each move, a rival imagines readings that fit their own evidence, and works out what a claim would let the others prove from the fragments that they were seen to take. Dr. Orlo never guesses, and sits on a match that would give too much away. Prof. Quill publishes sooner, and sometimes risks a conjecture.
 
 ## What's proved
-These cover every call that returns. Only the solver's search is also proved not to panic, apart from running out of stack.
+The proofs are about what the program works out and records. Reading what you type, and getting those results onto the screen in the right words, are only tested. Nor do the proofs rule out a crash, except in the solver's search, which could only run out of stack.
+
+A scholar's *evidence* is the journal and the fragments that they've studied. A *reading* is one way to match up all the signs, and evidence *forces* a match if every reading that fits it has that match.
 
 **The stone**
 - Each sign has exactly one counterpart in each other script, and both lines of every fragment have the same words.
-- Every stone can be read without guessing: its fragments force every match. That holds because each new stone is checked, and thrown away if they don't.
-- The solver calls a match forced if it holds in every reading that fits the evidence, and only then.
+- Every stone can be read without guessing: its fragments force every match. That's checked for each new stone, which is thrown away if they don't.
+- The solver finds every forced match, and no others.
 
 **The race**
-- While the game lasts, a scholar's first study of a fragment and the first claim of a match are accepted, and no later one is. An accepted move is recorded for the scholar who made it, and the turn moves on. A refused one changes nothing.
-- The move that's made for you is the one that was read from your line, and it's made unless the rules refuse it. Nothing else that you type changes the game.
+- While the game lasts, a scholar's first study of a fragment and the first claim of a match are accepted, and repeats are refused. An accepted move is recorded for the scholar who made it, and the turn moves on. A refused one changes nothing.
+- The move that was read from your line is the one that's made, unless the rules refuse it. Nothing else that you type changes the game, apart from `quit`, which ends it.
 - A claim earns what the table above says. A scholar's total is the credit of their own papers, and the leaders are those with the most.
-- A claim is recorded as proven just when its author's evidence forces it, so a proven claim is never wrong. That evidence is the journal and the fragments that they studied.
-- The game is over just when the journal forces every match, and play stops with that reply. Until then, each scholar has a fragment left to study or a match that they can prove.
-- No game has more than 183 moves. Working out a reply always comes to an end, and leaves it your turn unless the game has ended or you've quit.
-- A rival never chooses to repeat a study or a claim, and one who takes no chances publishes only what they can prove.
-- The count that's recorded as a paper's Unlocked is the number of unpublished matches that it newly let another scholar prove. It's 0 for the paper that ends the game.
+- A claim is recorded as proven just when its author's evidence forces it, so a proven claim is never wrong.
+- The game ends as soon as the journal forces every match, and no sooner unless you quit. Until then, each scholar has a fragment left to study or a match that they can prove.
+- No game has more than 183 moves, and working out a reply never goes on forever. After each reply it's your turn, unless the game has ended.
+- A rival never chooses to repeat a study or a claim. One who takes no chances publishes only what they can prove, but that Dr. Orlo is such a rival is only tested.
+- A paper's count for the glossary's Unlocked column is the number of unpublished matches that it newly let another scholar prove. It's 0 for the paper that ends the game.
 
 **Explanations**
-- A pair is found to be proved, ruled out or open just when it is, by the same evidence that judges your claims. The meanings that are found for a sign are just those that it could still have.
-- The fragment that's found for an open pair is one that you haven't studied, and once you have, the pair is proved or ruled out, whatever the rivals do meanwhile. It's the lowest that would settle the pair whatever your evidence allows its crust to hide, and none is found only if there's no such fragment.
-- The sources that are chosen for a conclusion are among the scholar's own, they force it, and none can be left out. They're the pair's own paper if that's enough, or else just papers if the journal is enough, or else just fragments if those are.
-- Each step follows from the sources and earlier steps that it names. Every source is named, every step but the last is named by a later one, and the last is the conclusion. That's checked on every call, by the proved solver, and the program would stop before it showed steps that failed.
-- What's recorded for HOW IT WAS READ is what each paper's author held just before publishing.
-- `why` and `nudge` change nothing, not even the rivals' random numbers. Like every reply, they keep the secrets below.
+- `why` finds a pair proved if your evidence forces it, ruled out if no reading that fits has it, and otherwise open. For an open pair, it finds just the meanings that each sign could still have. The grids of `notes` follow no chains, so they can show `?` for a pair that `why` rules out.
+- The fragment that `why` picks is one that you haven't studied. Once you have, the pair is proved or ruled out, whatever the rivals do meanwhile.
+- It picks the lowest fragment that's sure to settle the pair, whatever is under the crust, and picks none only if none is sure. Another fragment may still settle it by luck.
+- The fragments and papers that a conclusion rests on come from the scholar's own evidence. They're enough, and none can be left out. The first choice is the pair's own paper, then papers alone, then fragments alone, and last a mix.
+- Each step follows from the fragments, papers and earlier steps that it names. All that's listed is used, and every step leads to the last, which is the conclusion. That's checked for each explanation, and the program would stop before it showed steps that failed.
+- For HOW IT WAS READ, each paper is recorded with the evidence that its author had just before publishing.
+- `why` and `nudge` change nothing, not even the rivals' random numbers.
 
 **Secrets**
-- The view that a scholar is given doesn't depend on the answer, or on what's under a crust that they haven't cleaned, except through the journal. A paper tells only its author, match, verdict and basis, and a breakthrough's noun.
-- Until the game ends or you quit, the opening and each reply depend only on your view, what you typed, and each rival's move, estimate and whether they're holding back. Those three do come from the rival's own evidence, so they can hint at it.
-- Each rival's move is the one that they chose from their own view of the game as it stood. The two draw on one stream of random numbers, which nothing else touches during play, though where one leaves it can depend on their own evidence.
+- A scholar's *view* is just the fragments' faces, which script each crust hides, the lines that they've uncovered themselves, who has studied what, and the journal.
+- A paper tells only its author, its match, its credit, whether it was proven, and for a breakthrough, the word's English.
+- Until the game ends or you quit, the opening and each reply depend only on your view, what you typed, and what the rivals do and say. That includes `why`, `nudge` and `hint`.
+- Each rival chooses their move from their own view of the game as it stands, and from random numbers that only the two rivals draw on.
+- A rival can still give you hints. Their moves, their estimates, whether they hold a paper back and whether they call one proven all come from their own evidence. And since the two share their random numbers, one's evidence can change which numbers the other gets.
 
 ## What's only tested
 - That making a stone soon finds one that can be read, and that a fragment's lines spell out its verse.
-- That a rival always comes up with a move, which temper each has, how good their choices are, and when they're said to hold back.
+- That a rival always comes up with a move, which of them takes chances, how good their choices are, and when they're said to hold back.
 - The estimates, in remarks and hints. The deduction inside them is proved to find just the forced matches, given a reading that fits. What it's given and what's counted are tested: an estimate has to be exact when its maker knows all that the others have read. Otherwise it's an average over 24 imagined readings, and may be off.
 - That steps which pass the check are always found, that each is simple enough to check by eye, and that at most one explanation in fifty takes trying each case. Over 300 games played by their hints, that was none of 6,222 proofs, and about 1 in 720 of those that ruled a pair out.
 - Which match a nudge picks, which papers HOW IT WAS READ lists, the order of the sources, and that the words of all three are true to what was worked out, including the line that says what to study. test/questions.py asks about every pair in whole games, and test/reasons.py checks a sample of the printed replies, a step at a time. slow/many_questions.sh plays more games.
 - That lines fit 80 columns, and that a reply takes under a second. test/crowded_journal.stet tries up to 100 wrong claims.
 - Reading what you type, and that the program prints the replies and nothing more than the seed.
-- That the printed words are true to the record, including "proven", the hints, the winner and the glossary. test/play.py plays whole games against the built program. test/referee.py, which has a solver of its own, works out what each prompt, announcement, hinted price and glossary row should be.
+- That the printed words are true to the record, including "proven", the hints, the grids of `notes`, the winner and the glossary. test/play.py plays whole games against the built program. test/referee.py, which has a solver of its own, works out what each prompt, announcement, hinted price and glossary row should be.
 - That "forced", as the proofs define it, means what it should. It's compared with trying every pairing where three words are given, and with the referee's solver on whole games.
