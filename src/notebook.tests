@@ -1,5 +1,5 @@
 import ./game { Game }
-import ./helpers { after_three_guesses, after_three_studies, new_game, pair }
+import ./helpers { after_three_guesses, after_three_studies, new_game, pair, session_after }
 
 // You've read `li ra` with `<> ##`, and `ke li` with `<> ==`. The journal has one right and one
 // wrong claim.
@@ -18,6 +18,33 @@ test "the notes cross out what each clue says, and follow no chain" {
   expect lines[2] == "ba . . ? . ? ? ? <> ? ? ? ? ? ? ? AX ? ? ? . ? ? ?"
   expect lines[3] == "do . . ? . ? ? ? ## . ? ? ? ? ? ? EZ . . . P . . ."
   expect lines[5] == "li ? . . . . . . == ? ? ? ? ? ? ? OK ? ? ? . ? ? ?"
+}
+
+test "the legend warns that a ? may be a pair that chains settle" {
+  var session = after_three_studies()
+  expect session.respond("why == AX").starts_with("Your evidence rules out")
+  expect session.respond("why ke ==").starts_with("Your evidence proves")
+  expect session.respond("notes").lines() == [
+    "     River to Wedge            Wedge to Tower            Tower to River",
+    `     <> ## /\ == >> |+ ::      AX EZ IV OK UL YR ET      ba do ke li mu ra so`,
+    "  ba .  .  ?  .  ?  .  ?    <> ?  ?  ?  ?  ?  ?  ?    AX .  .  .  .  P  .  .",
+    "  do .  .  ?  .  ?  .  ?    ## ?  ?  ?  ?  ?  ?  ?    EZ ?  ?  ?  ?  .  ?  ?",
+    `  ke .  .  .  ?  .  .  .    /\ ?  ?  ?  ?  ?  ?  ?    IV ?  ?  ?  ?  .  ?  ?`,
+    "  li ?  .  .  .  .  .  .    == ?  ?  ?  ?  ?  ?  ?    OK ?  ?  ?  ?  .  ?  ?",
+    "  mu .  .  .  .  .  ?  .    >> ?  ?  ?  ?  ?  ?  ?    UL ?  ?  ?  ?  .  ?  ?",
+    "  ra .  ?  .  .  .  .  .    |+ ?  ?  ?  ?  ?  ?  ?    YR ?  ?  ?  ?  .  ?  ?",
+    "  so .  .  ?  .  ?  .  ?    :: ?  ?  ?  ?  ?  ?  ?    ET ?  ?  ?  ?  .  ?  ?",
+    "  P published   . ruled out by one of your fragments, or a paper   ? neither",
+    "  A lone ? in a row or a column is a match. Chains across the grids prove more,",
+    "  and rule out more, so check a ? with the why command before you guess at it.",
+  ]
+}
+
+test "the opening and help describe the notes by what they rule out" {
+  var session = session_after(1, [])
+  for page in [session.opening(), session.respond("help")] {
+    expect page.lines().has("  notes            grids of what each fragment or paper rules out")
+  }
 }
 
 test "a hint lists what you can prove, with what it earns" {
