@@ -1,6 +1,5 @@
 import random
-import ./game { Move }
-import ./helpers { all_pairs, new_game }
+import ./helpers { after_random_moves, all_pairs }
 import ./sources
 
 test "lines are listed once each" {
@@ -12,18 +11,8 @@ test "lines are listed once each" {
 
 test "a suggested fragment can be studied, and the pair is then settled" (seed: Int) {
   set_time_limit(120s)
-  var game = new_game(seed), rng = random.new(seed)
-  for _ in 0..rng.below(18) {
-    unstudied = game.view(game.turn).unstudied()
-    move: Move = if rng.chance(0.7) {
-      :study(unstudied[rng.below(unstudied.size)])
-    } else {
-      :publish(all_pairs()[rng.below(all_pairs().size)])
-    }
-
-    if game.refusal(move) is none { game.play(move) }
-  }
-
+  var rng = random.new(seed)
+  game = after_random_moves(seed, edit rng)
   me = game.turn
   for pair in rng.sample(all_pairs(), 20) {
     id = fragment_to_settle(game.view(me), pair) else continue

@@ -1,7 +1,7 @@
 // Lets tests write signs, matches and clues as a player sees them, and start games.
-import random
+import random { Rng }
 import ./clues { Clue, Line }
-import ./game { Game }
+import ./game { Game, Move }
 import ./journal { Paper, Verdict }
 import ./session { Session }
 import ./signs { Match, Sign, word_count }
@@ -41,6 +41,23 @@ pub fn paper(a: Str, b: Str, verdict: Verdict) -> Source {
 pub fn new_game(seed: Int) -> Game {
   var rng = random.new(seed)
   Game.new(Stone.carve(edit rng))
+}
+
+// Up to six rounds of studies and blind guesses. It may be anyone's turn.
+pub fn after_random_moves(seed: Int, edit rng: Rng) -> Game {
+  var game = new_game(seed)
+  for _ in 0..rng.below(18) {
+    unstudied = game.view(game.turn).unstudied()
+    move: Move = if rng.chance(0.7) {
+      :study(unstudied[rng.below(unstudied.size)])
+    } else {
+      :publish(all_pairs()[rng.below(all_pairs().size)])
+    }
+
+    if game.refusal(move) is none { game.play(move) }
+  }
+
+  game
 }
 
 pub fn session_after(seed: Int, lines: [Str]) -> Session {

@@ -1,5 +1,8 @@
 import ./game { Game }
-import ./helpers { after_three_guesses, after_three_studies, new_game, pair, session_after }
+import ./helpers {
+  after_random_moves, after_three_guesses, after_three_studies, new_game, pair, session_after,
+}
+import ./signs { word_count }
 
 // You've read `li ra` with `<> ##`, and `ke li` with `<> ==`. The journal has one right and one
 // wrong claim.
@@ -44,6 +47,49 @@ test "the opening and help describe the notes by what they rule out" {
   var session = session_after(1, [])
   for page in [session.opening(), session.respond("help")] {
     expect page.lines().has("  notes            grids of what each fragment or paper rules out")
+  }
+}
+
+// Reads the mark of each pair off the printed grids.
+fn marks_in(page: Str) -> Map<Match, Text> {
+  rows = page.lines().map(line => line.words().map(word => "{word}"))
+  var marks = Map<Match, Text>()
+  for row in rows[2..2 + word_count] {
+    for at, cells in row.chunks(1 + word_count) {
+      for place, shown in cells[1..] {
+        marks[pair(cells[0], rows[1][at * word_count + place])] = shown
+      }
+    }
+  }
+
+  marks
+}
+
+// What a player would take a legend's words to promise about a pair.
+fn is_true_of(meaning: Str, view: View, asked: Match) -> Bool {
+  is_published = view.papers.any(paper => paper.pair == asked and paper.verdict != :wrong)
+  is_crossed_out = view.evidence.any(clue => deduction.rules_out([clue], asked))
+  match meaning {
+    "published" => is_published
+    "ruled out by one of your fragments, or a paper" => is_crossed_out
+    "neither" => not is_published and not is_crossed_out
+    "still open" => sources.conclude(sources.held_by(view), asked) is none
+    else => panic("say here what the legend promises by: {meaning}")
+  }
+}
+
+test "what the legend says of a mark is true of every pair that has it" (seed: Int) {
+  set_time_limit(120s)
+  var rng = random.new(seed)
+  view = after_random_moves(seed, edit rng).view(:you)
+  page = notes(view)
+  legend = page.lines()[2 + word_count].trim().split_text("   ").list()
+  marks = marks_in(page)
+  expect marks.size == helpers.all_pairs().size
+  for asked, shown in marks {
+    entry = legend.first_where(entry => entry.starts_with("{shown} "))
+      else panic("{shown} isn't explained")
+    expect is_true_of(entry[2..], view, asked)
   }
 }
 

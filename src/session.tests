@@ -1,3 +1,4 @@
+import ./deduction
 import ./helpers { session_after }
 import ./outlook { Outlook }
 import ./signs { Sign, word_count }
@@ -205,5 +206,23 @@ test "a game is the same with questions before each move" {
   ] {
     for question in ["nudge", "why ba >>", "why mu |+"] { _ = curious.respond(question) }
     expect curious.respond(typed) == plain.respond(typed)
+  }
+}
+
+test "nothing is called open but a pair that your evidence doesn't settle" (seed: Int) {
+  set_time_limit(120s)
+  var rng = random.new(seed), session = Session(seed)
+  for id in rng.sample(List.filled_by(stone.fragment_count, id => id), rng.below(5)) {
+    _ = session.respond("study {id + 1}")
+  }
+
+  for typed in ["", "help", "fragments", "notes", "journal", "hint", "nudge"] {
+    expect not session.respond(typed).contains("open")
+  }
+
+  evidence = session.game.evidence(:you)
+  for pair in rng.sample(helpers.all_pairs(), 5) {
+    is_settled = deduction.forces(evidence, pair) or deduction.rules_out(evidence, pair)
+    expect session.respond("why {pair}").contains("open") == not is_settled
   }
 }
