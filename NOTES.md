@@ -14,6 +14,7 @@
 8. `why` and `nudge` tell me nothing beyond my own evidence, and asking changes nothing in the game.
 9. If `why` points to a fragment and I study it next, the pair is no longer open.
 10. `why` never points to a fragment that I've already studied.
+11. The game never tells me that a pair is open when my evidence settles it.
 
 ## Other rules
 - You move first, then Dr. Orlo, then Prof. Quill. Nobody may pass.
@@ -23,6 +24,7 @@
 - A wrong claim costs the turn as well as points, and everyone learns that the two signs differ.
 - A rival may publish what they can't prove, but calls it a conjecture.
 - Your own claims are marked proven or conjecture by the same test as the rivals'. The mark doesn't change the credit.
+- The grids of `notes` cross out only what a single fragment or paper rules out. A `?` is a pair that's neither crossed out nor published, and the legend says to check it with `why`, since chains may settle it.
 - Each prompt says how many unpublished matches you could prove, but not which. Hints are free, and don't change what the rivals do.
 - You're told when a rival studies although they could prove a match that's worth more than a footnote. When they publish, you're told what they estimated, and how many matches it unlocks for you. What your own papers unlocked is secret until the glossary.
 - A rival's estimates, and the paper that goes into a drawer, come from their own evidence, and may hint at it.

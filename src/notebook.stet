@@ -17,8 +17,9 @@ pub fn notes(view: View) -> Text {
   rows = List.filled_by(blocks[0].size, at => "{blocks[0][at]}   {blocks[1][at]}   {blocks[2][at]}")
   """
     {rows.map(row => "  {row.trim_end()}").join("\n")}
-      P published   ? still open   . ruled out by one of your fragments, or a paper
-      A lone ? in a row or a column is a match. Chains across the grids prove more.
+      P published   . ruled out by one of your fragments, or a paper   ? neither
+      A lone ? in a row or a column is a match. Chains across the grids prove more,
+      and rule out more, so check a ? with the why command before you guess at it.
     """
 }
 

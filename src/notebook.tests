@@ -73,7 +73,6 @@ fn is_true_of(meaning: Str, view: View, asked: Match) -> Bool {
     "published" => is_published
     "ruled out by one of your fragments, or a paper" => is_crossed_out
     "neither" => not is_published and not is_crossed_out
-    "still open" => sources.conclude(sources.held_by(view), asked) is none
     else => panic("say here what the legend promises by: {meaning}")
   }
 }

@@ -30,7 +30,7 @@ pub fn help() -> Text {
       publish ba ##    claim that two signs mean the same
     These are free:
       fragments        the pieces, and who has studied them
-      notes            grids of what each sign may still mean
+      notes            grids of what each fragment or paper rules out
       journal          what has been published
       hint             what you can prove, and what it might give away
       nudge            where to look for a match, without the answer
