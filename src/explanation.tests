@@ -27,11 +27,11 @@ test "an open pair's lists take chains into account" {
     "Your evidence leaves open whether <> means EZ.",
     "  <> could mean EZ, IV, OK, UL, YR or ET.",
     `  EZ could mean <>, ##, /\, ==, >> or ::.`,
-    "I can't point to a fragment that would settle it.",
+    "No single study is sure to settle it.",
   ]
 }
 
-const no_fragment: Text = "\nI can't point to a fragment that would settle it."
+const no_fragment: Text = "\nNo single study is sure to settle it."
 
 fn points_to(reply: Str, number: Int) -> Bool {
   reply.ends_with("\nStudying fragment {number} would settle it.")
@@ -75,6 +75,20 @@ test "why passes over a fragment that would settle the pair only by luck" {
   expect points_to(session.respond("why ba UL"), 11)
   _ = session.respond("study 10")
   expect session.respond("why ba {each("EZ", "UL")}").starts_with("Your evidence rules out")
+}
+
+test "why says that no study is sure to settle a pair, where a lucky one would" {
+  var session = session_after(1, [])
+  expect session.respond("why ba <>").ends_with(no_fragment)
+  _ = session.respond("study 1")
+  expect session.respond("why ba <>").starts_with("Your evidence rules out")
+}
+
+test "why points to a sure fragment, though a lower one would happen to work" {
+  var session = session_after(4, ["study 4"])
+  expect points_to(session.respond("why ra ##"), 3)
+  _ = session.respond("study 2")
+  expect session.respond("why ra ##").starts_with("Your evidence rules out")
 }
 
 test "only an open pair's reply says what to study" {

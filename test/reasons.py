@@ -100,7 +100,7 @@ class Evidence:
             finds = [(face, frozenset(line), True) for line in itertools.combinations(script, len(face))]
             if number not in self.held and not any(is_open(clues | {find}, match) for find in finds):
                 return f"Studying fragment {number} would settle it."
-        return "I can't point to a fragment that would settle it."
+        return "No single study is sure to settle it."
 
     def check_why(self, match, lines):
         """Returns the sources, or None for an open pair."""

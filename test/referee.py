@@ -149,7 +149,7 @@ class Referee:
             [sentence] = unwrapped(self.take_while("It follows from .*|  .*"), 2)
             nudged[best] = evidence.read_brief(re.fullmatch(r"It follows from (.*)\.", sentence)[1])
         while first := self.take(r"Your evidence .* (..) means (..)\."):
-            lines = [first[0]] + self.take_while(r"That rests on:|Step by step:| .*|.* would settle it\.")
+            lines = [first[0]] + self.take_while(r"That rests on:|Step by step:| .*|.* settle it\.")
             try:
                 answered[first.groups()] = evidence.check_why(first.groups(), lines)
             except Exception as error:
