@@ -1,4 +1,7 @@
-import ./helpers { after_three_guesses, after_three_studies, confined, pair, session_after }
+import random
+import ./helpers {
+  after_random_moves, after_three_guesses, after_three_studies, confined, pair, session_after,
+}
 
 fn reply_to(typed: Str) -> Text {
   var session = after_three_studies()
@@ -89,6 +92,28 @@ test "why points to a sure fragment, though a lower one would happen to work" {
   expect points_to(session.respond("why ra ##"), 3)
   _ = session.respond("study 2")
   expect session.respond("why ra ##").starts_with("Your evidence rules out")
+}
+
+test "if a study would settle a pair, why names one, or says that it counts only sure ones" (
+  seed: Int,
+) {
+  set_time_limit(120s)
+  var rng = random.new(seed)
+  game = after_random_moves(seed, edit rng)
+  view = game.view(game.turn)
+  for asked in rng.sample(helpers.all_pairs(), 3) {
+    if sources.conclude(sources.held_by(view), asked) is not none { continue }
+    helpful = view.unstudied().filter(id => {
+      var later = copy game
+      later.play(:study(id))
+      sources.conclude(sources.held_by(later.view(view.me)), asked) is not none
+    })
+
+    reply = why(view, asked)
+    expect helpful.is_empty()
+      or helpful.any(id => points_to(reply, id + 1))
+      or reply.contains(" sure ")
+  }
 }
 
 test "only an open pair's reply says what to study" {
