@@ -1,7 +1,7 @@
 # Notes
 
 ## Open questions
-- **May `why` point to a fragment that settles a pair only because of what's really under its crust?** No, since that would break rule 8. The ticket asks for the lowest fragment that would settle the pair, but on the first turn of stone 1, answering `why ba <>` with fragment 1 (`li ra`) would tell you for free that `<>` is under its crust. So `why` points only to a fragment that's sure to settle the pair, whatever your evidence allows its crust to hide. It may therefore pass over a lower number that would have turned out to work, or point to none. All the ticket's cases come out as written. To have it name those lucky fragments too, the owner would have to give up rule 8.
+None.
 
 ## Rules that must always hold
 1. Each sign has exactly one counterpart in each other script.
@@ -40,7 +40,7 @@
 - A pair that's in the journal rests on its own paper alone. Otherwise no fragment is listed if the journal alone is enough, and failing that, no paper if the fragments alone are. Fragments come first, by number, and then papers, oldest first, with their authors.
 - `why` reads its signs and refuses mistakes as `publish` does. It says whether your evidence proves the pair, rules it out or leaves it open, with the signs in a paper's order.
 - For an open pair, it lists exactly what each sign could still mean in the other's script. Otherwise it lists the sources, with both lines of each fragment, and then numbered steps, unless the pair is in the journal.
-- An open pair's reply ends, unindented, with "Studying fragment 4 would settle it." That's the lowest fragment that you haven't studied which, added to your evidence, proves the pair or rules it out in every reading that fits that evidence. Chains count, and it doesn't matter whether a rival has studied it. If there's none, the line is "I can't point to a fragment that would settle it."
+- An open pair's reply ends, unindented, with "Studying fragment 4 would settle it." That's the lowest fragment that you haven't studied which, added to your evidence, proves the pair or rules it out in every reading that fits that evidence. Chains count, and it doesn't matter whether a rival has studied it. If there's none, the line is "No single study is sure to settle it." A fragment that would settle the pair only by luck is passed over, since naming it would break rule 8.
 - A step states one fact, and names the sources or earlier steps that it follows from: what a fragment or paper allows, a sign that's taken (or two, by two others between them), what's left, or a chain through the third script. Every source is used, and every step leads to the conclusion, which is the last.
 - Where such steps fall short, the last says that it takes trying each case. In ordinary games, at most one explanation in fifty does. That's counted over those with steps, for every pair at every prompt of a game that's played by its hints, with proved and ruled-out pairs apart.
 - `nudge` takes the unpublished match that you can prove which earns most, and the first in `hint`'s order on a tie. It gives the first sign, the script to look in, the credit and the sources that `why` would give, with fragments by number alone. It doesn't state the match. With nothing to prove, it says what `hint` says.

@@ -44,7 +44,7 @@ If the pair is open, `why` says what to study. Here's `why ba >>`:
       >> could mean ba, do or so.
     Studying fragment 4 would settle it.
 
-That's the lowest fragment that you haven't studied which is sure to prove the pair or rule it out, whatever is under its crust. If there's none, the line is "I can't point to a fragment that would settle it." A study may still settle the pair by luck, but `why` can't see under a crust any more than you can.
+That's the lowest fragment that you haven't studied which is sure to prove the pair or rule it out, whatever is under its crust. If there's none, the line is "No single study is sure to settle it." A study may still settle the pair by luck, but `why` can't see under a crust any more than you can.
 
 Before each move, a rival imagines readings that fit their own evidence, and works out what a claim would let the others prove from the fragments that they were seen to take. Dr. Orlo never guesses, and sits on a match that would give too much away. Prof. Quill publishes sooner, and sometimes risks a conjecture.
 

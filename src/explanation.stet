@@ -157,6 +157,6 @@ fn could_mean(evidence: [Clue], sign: Sign, script: Script) -> Text {
 fn what_to_study(view: View, pair: Match) -> Text {
   match advice.fragment_to_settle(view, pair) {
     some(id) => "Studying fragment {id + 1} would settle it."
-    none => "I can't point to a fragment that would settle it."
+    none => "No single study is sure to settle it."
   }
 }
