@@ -1,4 +1,4 @@
-import server/scenarios { run_command }
+import server/scenarios { HostProcess, becomes_true, run_command, start_command }
 
 fn with_tool(scene: fn()) { scenarios.run(main, autostart: false, scene) }
 
@@ -28,6 +28,34 @@ test "all that's printed is the session's replies, and then the seed" with scena
     played = run_command("--seed 1", input: typed.join("\n"))
     expect played.stdout == "{expected}To play this stone again, use --seed 1.\n"
     expect played.stderr == ""
+  })
+}
+
+// Presses Ctrl-C at the prompt of this round, and returns all that was printed.
+fn interrupt(tool: HostProcess, round: Int) -> Text {
+  expect becomes_true(1s, () => tool.stdout().contains("-- Round {round}:"))
+  expect not tool.stdout().contains("--seed")
+  tool.signal(:int)
+  expect tool.wait_for_exit(100ms) == 130 and tool.stderr() == ""
+  tool.stdout()
+}
+
+test "Ctrl-C at the first prompt prints the seed, and no glossary" with scenarios {
+  with_tool(() => {
+    expect interrupt(start_command("--seed 1"), round: 1)
+      == "{Session(1).opening()}\n\nTo play this stone again, use --seed 1.\n"
+  })
+}
+
+test "the seed that Ctrl-C prints replays a random stone" with scenarios {
+  with_tool(() => {
+    tool = start_command("")
+    tool.type_text("study 1\n")
+    printed = interrupt(tool, round: 2)
+    (played, some(seed)) =
+      printed.cut_text("\nTo play this stone again, use --seed ") else panic("no seed was printed")
+    again = run_command("--seed {seed.trim_suffix(".\n")}", input: "study 1\n")
+    expect again.stdout.starts_with("{played}THE GLOSSARY\n")
   })
 }
 
