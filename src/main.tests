@@ -59,6 +59,43 @@ test "the seed that Ctrl-C prints replays a random stone" with scenarios {
   })
 }
 
+table Typed | line: Str {
+  blank     | ""
+  study     | "study 1"
+  guess     | "publish ba ##"
+  question  | "why ba ##"
+  mistake   | "dig"
+}
+
+type Exit = quit | end_of_input | interrupt
+
+test "however you leave a game, you're told its seed once, and no sooner" (
+  seed: Int,
+  typed: List<Typed>,
+  exit: Exit,
+) with scenarios {
+  set_time_limit(120s)
+  with_tool(() => {
+    tool = start_command("--seed {seed}")
+    var session = Session(seed), played = "{session.opening()}\n"
+    for entry in typed {
+      tool.type_text("{entry.line}\n")
+      played.add("{session.respond(entry.line)}\n")
+    }
+
+    expect becomes_true(1s, () => tool.stdout() == played)
+    match exit {
+      :quit => tool.type_text("quit\n")
+      :end_of_input => tool.close_input()
+      :interrupt => tool.signal(:int)
+    }
+
+    (code, ending) = if exit == :interrupt { (130, "") } else { (0, session.finish()) }
+    expect tool.wait_for_exit(100ms) == code and tool.stderr() == ""
+    expect tool.stdout() == "{played}{ending}\nTo play this stone again, use --seed {seed}.\n"
+  })
+}
+
 test "a seed has to be a number" with scenarios {
   with_tool(() => { expect run_command("--seed granite").exit_code == 2 })
 }
