@@ -15,6 +15,7 @@ None.
 9. If `why` points to a fragment and I study it next, the pair is no longer open.
 10. `why` never points to a fragment that I've already studied.
 11. The game never tells me that a pair is open when my evidence settles it.
+12. However I leave a game from the prompt, by `quit`, Ctrl-D or Ctrl-C, I'm told its seed, once, and never before I leave or the game ends.
 
 ## Other rules
 - You move first, then Dr. Orlo, then Prof. Quill. Nobody may pass.
@@ -33,6 +34,7 @@ None.
 - The glossary's Unlocked counts the unpublished matches that a paper newly let someone other than its author prove, each once. The paper that ends the game unlocks none. A rival's estimate and a hint's count in the same way, so a match that's new to one scholar counts even if the other had it.
 - Scholars who tie for the most credit share the win.
 - The end of input is the same as `quit`: the glossary is shown, nobody wins, and the exit code is 0.
+- Ctrl-C prints a line break and then the seed's line, and the program ends by the interrupt, so a shell reports 130. A reply that wasn't yet printed is dropped. If output is stuck because nobody is reading it, the program ends after about a second, without the seed.
 
 ### Explanations
 - A conclusion's sources are fragments that the scholar has studied and papers in the journal, wrong ones included. They're enough to force it, and none can be left out.

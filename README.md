@@ -26,6 +26,8 @@ When the journal settles every sign, the glossary credits each discovery and sho
 
 `fragments`, `notes`, `journal`, `hint`, `nudge`, `why` and `help` don't use your turn, and `quit` shows the answer. `s`, `p`, `f`, `n`, `j` and `w` are short for study, publish, fragments, notes, journal and why.
 
+To leave a stone and try it again later, press Ctrl-C. That prints "To play this stone again, use --seed N." and gives nothing else away. `quit` and Ctrl-D print the same line, but after the answer.
+
 If you're stuck, `nudge` says which sign to look at, and which fragments and papers to use. `why` says whether your evidence proves a pair, rules it out or leaves it open. Here's `why mu |+`:
 
     Your evidence proves that mu means |+.
@@ -92,5 +94,6 @@ A scholar's *evidence* is the journal and the fragments that they've studied. A 
 - Which match a nudge picks, which papers HOW IT WAS READ lists, the order of the sources, and that the words of all three are true to what was worked out, including the line that says what to study. test/questions.py asks about every pair in whole games, and test/reasons.py checks a sample of the printed replies, a step at a time. slow/many_questions.sh plays more games.
 - That lines fit 80 columns, and that a reply takes under a second. test/crowded_journal.stet tries up to 100 wrong claims.
 - Reading what you type, and that the program prints the replies and nothing more than the seed.
+- That `quit`, Ctrl-D and Ctrl-C each tell you the seed once, and that Ctrl-C shows nothing else. test/leaving.py tries them at a real terminal.
 - That the printed words are true to the record, including "proven", the hints, the grids of `notes`, the winner and the glossary. test/play.py plays whole games against the built program. test/referee.py, which has a solver of its own, works out what each prompt, announcement, hinted price and glossary row should be.
 - That "forced", as the proofs define it, means what it should. It's compared with trying every pairing where three words are given, and with the referee's solver on whole games.
