@@ -29,6 +29,22 @@ test "the most credit wins, and a tie is shared" {
     == "You and Prof. Quill share the honor."
 }
 
+test "a game that ends in a three-way tie lists the three with a comma" {
+  var session = session_after(603, ["s 10", "s 4", "s 11", "s 6", "p so ::", "p ba UL", "p ## IV"])
+  expect session.respond("p do <>").lines().last_items(2) == [
+    "Final credit: You 14, Dr. Orlo 14, Prof. Quill 14.",
+    "You, Dr. Orlo and Prof. Quill share the honor.",
+  ]
+}
+
+test "a game that ends in a two-way tie needs no comma" {
+  var session = session_after(71, ["s 3", "s 9", "s 5", "p so OK", "s 7", "p |+ EZ", "p mu YR"])
+  expect session.respond("p ba AX").lines().last_items(2) == [
+    "Final credit: You 11, Dr. Orlo 16, Prof. Quill 16.",
+    "Dr. Orlo and Prof. Quill share the honor.",
+  ]
+}
+
 fn how_it_was_read_in(ending: Str) -> List<Text> {
   (_, some(rest)) = ending.cut_text("\n\nHOW IT WAS READ\n") else panic("there's no heading")
   (section, some(_)) = rest.cut_text("\n\nTHE STONE READS\n") else panic("it's out of place")
