@@ -29,6 +29,16 @@ test "the most credit wins, and a tie is shared" {
     == "You and Prof. Quill share the honor."
 }
 
+test "whoever ties, they're listed with commas and one last and" {
+  tied = Scholar.all.filter(_ => each(true, false))
+  if tied.size < 2 { return }
+  pair = helpers.pair("ba", "##")
+  papers = tied.map(author => Paper { author, pair, verdict: :link, is_proven: true })
+  (others, last) = verdict(papers).cut_text(" and ")
+  expect others.split_text(", ").list() == tied[..tied.size - 1].map(scholar => scholar.title)
+  expect last == "{tied[tied.size - 1].title} share the honor."
+}
+
 test "a game that ends in a three-way tie lists the three with a comma" {
   var session = session_after(603, ["s 10", "s 4", "s 11", "s 6", "p so ::", "p ba UL", "p ## IV"])
   expect session.respond("p do <>").lines().last_items(2) == [

@@ -71,6 +71,7 @@ def check(transcript):
     totals = [f"{name} {sum(int(row[3]) for row in rows if row[1] == name)}" for name in ["You", "Dr. Orlo", "Prof. Quill"]]
     assert f"Final credit: {', '.join(totals)}." in glossary
     assert max(len(line) for line in transcript.splitlines()) <= 80
+    assert not re.search(r"\b(and|or) (Dr\. |Prof\. )?[^ ,]+ \1 ", transcript), "a list needs commas"
     Referee(transcript).check()
     return transcript
 
@@ -79,6 +80,9 @@ players = [play_by_hints, play_by_guessing, play_at_random]
 transcripts = [check(play(seed)) for seed in range(12) for play in players]
 assert any(re.search(r"Quill publishes .* as a conjecture", text) for text in transcripts)
 assert any("into a drawer" in text for text in transcripts)
+
+# Few games end in a three-way tie, so here's one that does.
+check(play_commands(603, ["s 10", "s 4", "s 11", "s 6", "p so ::", "p ba UL", "p ## IV", "p do <>"]))
 
 # Bytes that aren't text, and a line of 10 MB, are just mistakes.
 junk = subprocess.run([PROGRAM], input=b"\xff\x00\x1b\n" + b"x " * 5_000_000, capture_output=True, check=True)

@@ -7,7 +7,7 @@ knows all that the others have read.
 import itertools
 import re
 
-from reasons import Evidence, name_of, unwrapped
+from reasons import Evidence, name_of, series, unwrapped
 from solver import SCRIPT_NAMES, SCRIPTS, clue_of, forced
 
 SCHOLARS = ["You", "Dr. Orlo", "Prof. Quill"]
@@ -210,7 +210,7 @@ class Referee:
 
         leaders = [name for name in SCHOLARS if self.totals[name] == max(self.totals.values())]
         if len(leaders) > 1:
-            result = " and ".join(leaders) + " share the honor."
+            result = series(leaders, "and") + " share the honor."
         else:
             result = "You win." if leaders == ["You"] else f"{leaders[0]} wins,"
         assert f"Final credit: {self.scores()}.\n{result}" in self.ending, self.ending
