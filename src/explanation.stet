@@ -25,15 +25,9 @@ pub fn why(view: View, pair: Match) -> Text {
   "{grounds}\nStep by step:\n{step_by_step(derivation.explain(chosen, conclusion))}"
 }
 
-// Writes a list as a sentence would, as in "1, 2 and 3".
-fn series(items: [Text], conjunction: Str) -> Text {
-  if items.size < 2 { return items.join("") }
-  "{items[..items.size - 1].join(", ")} {conjunction} {items[items.size - 1]}"
-}
+fn one_of(listed: [Sign]) -> Text { pages.series(listed.map(sign => "{sign.glyph()}"), "or") }
 
-fn one_of(listed: [Sign]) -> Text { series(listed.map(sign => "{sign.glyph()}"), "or") }
-
-fn all_of(listed: [Sign]) -> Text { series(listed.map(sign => "{sign.glyph()}"), "and") }
+fn all_of(listed: [Sign]) -> Text { pages.series(listed.map(sign => "{sign.glyph()}"), "and") }
 
 fn step_by_step(found: [Step]) -> Text {
   List
@@ -131,7 +125,7 @@ pub fn in_brief(chosen: [Source]) -> Text {
 
 // Counts from 1, as in "fragments 2 and 3".
 fn numbered(noun: Str, indexes: [Int]) -> Text {
-  numbers = series(indexes.map(index => "{index + 1}"), "and")
+  numbers = pages.series(indexes.map(index => "{index + 1}"), "and")
   if indexes.size == 1 { "{noun} {numbers}" } else { "{noun}s {numbers}" }
 }
 

@@ -65,6 +65,6 @@ fn verdict(papers: [Paper]) -> Text {
   match journal.leaders(papers) {
     [:you] => "You win. History will say that you were first to read the stone."
     [winner] => "{winner.title} wins, and will be remembered as the first to read the stone."
-    leaders => "{leaders.map(scholar => scholar.title).join(" and ")} share the honor."
+    leaders => "{pages.series(leaders.map(scholar => scholar.title), "and")} share the honor."
   }
 }

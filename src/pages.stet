@@ -118,3 +118,9 @@ pub fn prompt(view: View) -> Text {
 
   "-- Round {round}: {scores(view.papers)} --\n{news} Your move?"
 }
+
+// Writes a list as a sentence would, as in "1, 2 and 3".
+pub fn series(items: [Text], conjunction: Str) -> Text {
+  if items.size < 2 { return items.join("") }
+  "{items[..items.size - 1].join(", ")} {conjunction} {items[items.size - 1]}"
+}
