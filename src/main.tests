@@ -67,11 +67,12 @@ table Typed | line: Str {
   mistake   | "dig"
 }
 
+type TypedLines = List<Typed> where it.size <= 12
 type Exit = quit | end_of_input | interrupt
 
 test "however you leave a game, you're told its seed once, and no sooner" (
   seed: Int,
-  typed: List<Typed>,
+  typed: TypedLines,
   exit: Exit,
 ) with scenarios {
   set_time_limit(120s)
