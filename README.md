@@ -92,8 +92,9 @@ A scholar's *evidence* is the journal and the fragments that they've studied. A 
 - The estimates, in remarks and hints. The deduction inside them is proved to find just the forced matches, given a reading that fits. What it's given and what's counted are tested: an estimate has to be exact when its maker knows all that the others have read. Otherwise it's an average over 24 imagined readings, and may be off.
 - That steps which pass the check are always found, that each is simple enough to check by eye, and that at most one explanation in fifty takes trying each case. Over 300 games played by their hints, that was none of 6,222 proofs, and about 1 in 720 of those that ruled a pair out.
 - Which match a nudge picks, which papers HOW IT WAS READ lists, the order of the sources, and that the words of all three are true to what was worked out, including the line that says what to study. test/questions.py asks about every pair in whole games, and test/reasons.py checks a sample of the printed replies, a step at a time. slow/many_questions.sh plays more games.
+- That nothing but `why` calls a pair open.
 - That lines fit 80 columns, and that a reply takes under a second. test/crowded_journal.stet tries up to 100 wrong claims.
 - Reading what you type, and that the program prints the replies and nothing more than the seed.
 - That `quit`, Ctrl-D and Ctrl-C each tell you the seed once, and that Ctrl-C shows nothing else. test/leaving.py tries them at a real terminal.
-- That the printed words are true to the record, including "proven", the hints, the grids of `notes`, the winner and the glossary. test/play.py plays whole games against the built program. test/referee.py, which has a solver of its own, works out what each prompt, announcement, hinted price and glossary row should be.
+- That the printed words are true to the record, including "proven", the hints, the grids of `notes` and their legend, the winner and the glossary. test/play.py plays whole games against the built program. test/referee.py, which has a solver of its own, works out what each prompt, announcement, hinted price and glossary row should be.
 - That "forced", as the proofs define it, means what it should. It's compared with trying every pairing where three words are given, and with the referee's solver on whole games.
