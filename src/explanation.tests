@@ -203,6 +203,20 @@ test "a step that takes trying each case names every source" {
   expect text.lines().all(printed => printed.size <= 80)
 }
 
+test "three fragments can be enough to take trying each case" {
+  var session = session_after(12, ["study 2", "study 9", "study 8"])
+  expect session.respond("why ke <>").lines() == [
+    "Your evidence rules out that ke means <>.",
+    "That rests on:",
+    `  fragment 2:  ba do li  has the same words as  ## /\ ::`,
+    `  fragment 8:  <> /\ ::  has the same words as  IV OK YR`,
+    "  fragment 9:  IV OK ET  has the same words as  li mu ra",
+    "Step by step:",
+    "  1. ke doesn't mean <>, though that takes trying each case, given fragments 2,",
+    "     8 and 9.",
+  ]
+}
+
 test "two signs can take two others between them" {
   listed = confined("ba do", "<> ##")
   conclusion = sources.conclude(listed, pair("ke", "<>")) else panic("the pair is open")

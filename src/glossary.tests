@@ -19,6 +19,21 @@ test "the glossary credits each discovery, and lists wrong claims apart" {
     == ["Final credit: You 2, Dr. Orlo -3, Prof. Quill 5.", "You left early, so nobody wins."]
 }
 
+test "after only wrong claims, every match is nobody's, and the errata follow in order" {
+  var session = session_after(1, ["publish ba ##", "publish ba <>"])
+  lines = squeezed_lines(session.respond("quit"))
+  expect lines[2..23].all(line => line.ends_with(" nobody"))
+  expect lines[23..27] == [
+    "(errata) ba means ## You conjecture -3 wrong",
+    "ba means <> You conjecture -3 wrong",
+    "",
+    "THE STONE READS",
+  ]
+
+  expect not lines.has("HOW IT WAS READ")
+  expect lines.has("Final credit: You -6, Dr. Orlo 0, Prof. Quill 0.")
+}
+
 test "the most credit wins, and a tie is shared" {
   pair = helpers.pair("ba", "##")
   yours = Paper { author: :you, pair, verdict: :link, is_proven: true }

@@ -100,3 +100,25 @@ test "however you leave a game, you're told its seed once, and no sooner" (
 test "a seed has to be a number" with scenarios {
   with_tool(() => { expect run_command("--seed granite").exit_code == 2 })
 }
+
+test "a seed may be negative or the largest Int, and no larger" with scenarios {
+  with_tool(() => {
+    negative = run_command("--seed -1", input: "study 1\nquit\n")
+    expect negative.stdout.contains("You study fragment 1:  mu ra  has the same words as  <> >>\n")
+    expect negative.stdout.ends_with("\nTo play this stone again, use --seed -1.\n")
+
+    largest = run_command("--seed 9223372036854775807", input: "study 1\nquit\n")
+    expect largest.exit_code == 0 and largest.stdout.contains("You study fragment 1:")
+
+    too_large = run_command("--seed 9223372036854775808")
+    expect too_large.exit_code == 2 and too_large.stdout == ""
+    expect too_large.stderr.contains("out of range")
+  })
+}
+
+test "lines may end in CR LF" with scenarios {
+  with_tool(() => {
+    expect run_command("--seed 1", input: "study 1\r\nwhy ba <>\r\n\r\nquit\r\n")
+      == run_command("--seed 1", input: "study 1\nwhy ba <>\n\nquit\n")
+  })
+}

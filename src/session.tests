@@ -1,5 +1,5 @@
 import ./deduction
-import ./helpers { session_after }
+import ./helpers { after_three_studies, session_after }
 import ./outlook { Outlook }
 import ./signs { Sign, word_count }
 import ./stone { FragmentId }
@@ -38,6 +38,16 @@ test "a rival's estimate counts a match that's new to you, though the other riva
     Dr. Orlo publishes that == means EZ, and calls it proven.
       "By my estimate this gives away 1 match. So be it."
       A breakthrough: +5. The word is read at last, and it's "fox".
+      That unlocks 1 match for you!
+    """)
+}
+
+test "a rival's estimate may be contradicted by what their paper unlocks for you" {
+  var session = session_after(10, ["study 3", "study 8"])
+  expect session.respond("study 11").contains("""
+    Dr. Orlo publishes that mu means |+, and calls it proven.
+      "I doubt this helps either of you."
+      A new link: +2.
       That unlocks 1 match for you!
     """)
 }
@@ -88,6 +98,19 @@ test "looking things up, a mistake or a refused move doesn't use the turn" {
   )
   expect session.game == untouched.game
   expect session.respond("study 4") == untouched.respond("study 4")
+}
+
+test "a short command gets the same reply as its long form" {
+  var session = after_three_studies()
+  (short, long) = each(("f", "fragments"), ("n", "notes"), ("j", "journal"), ("?", "help"))
+  expect session.respond(short) == session.respond(long)
+}
+
+test "a line that's nearly a command is unknown, and the game goes on" {
+  var session = Session(1)
+  expect session.respond(each("q", "h", "exit", "notes 1", "quit now"))
+    == "I don't know that command. Type help for the list."
+  expect session.respond("study 1").starts_with("You study fragment 1:")
 }
 
 test "a player who publishes only what's proven reaches the glossary" (seed: Int) {
@@ -191,6 +214,17 @@ test "the journal lists each paper, and a refusal says why" {
   expect session.respond("publish mu AX")
     == "Prof. Quill published that already, and only the first claim counts."
   expect session.respond("study 2") == "You've studied that one. Type fragments to see it again."
+}
+
+test "you can't repeat your own paper, and a fragment's readers are listed as they came" {
+  var session = session_after(1, ["study 1", "study 2", "study 3", "publish mu |+"])
+  expect session.respond("publish |+ mu")
+    == "You published that already, and only the first claim counts."
+
+  _ = session.respond("study 10")
+  listing = session.respond("fragments").lines()
+  expect listing[2] == "   2   ke mu     == |+            You, Prof. Quill"
+  expect listing[10] == "  10   AX EZ UL  li mu so         Dr. Orlo, You"
 }
 
 test "a game is the same with questions before each move" {
