@@ -11,14 +11,7 @@ test "a likely match isn't forced" {
 }
 
 test "the search proves what following chains misses" {
-  // ba and do use up <> and ##, which leaves only == for ke.
-  var evidence = List<Clue>()
-  for glyph in ["/\\", ">>", "|+", "::"] {
-    for river in ["ba", "do", "ke"] { evidence.push(:refuted(pair(river, glyph))) }
-  }
-
-  for river in ["ba", "do"] { evidence.push(:refuted(pair(river, "=="))) }
-
+  evidence = helpers.papers_that_take_a_search().map(source => source.clue())
   var grid = Grid.of(evidence)
   grid.follow_chains()
   expect not grid.pins(pair("ke", "=="))

@@ -1,7 +1,5 @@
-import ./helpers { after_three_guesses, after_three_studies, new_game, session_after }
-
-fn squeezed_lines(text: Str) -> List<Text> {
-  text.lines().map(line => line.words().list().join(" "))
+import ./helpers {
+  after_three_guesses, after_three_studies, new_game, session_after, squeezed_lines,
 }
 
 test "the glossary credits each discovery, and lists wrong claims apart" {

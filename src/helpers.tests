@@ -1,12 +1,12 @@
-// Lets tests write signs, matches and clues as a player sees them, and start games.
+// Lets tests write signs, matches and clues as a player sees them, set up games, and read replies.
 import random { Rng }
 import ./clues { Clue, Line }
-import ./game { Game, Move }
+import ./game { Game, Move, Study, View }
 import ./journal { Paper, Verdict }
 import ./session { Session }
 import ./signs { Match, Sign, word_count }
 import ./sources { Source }
-import ./stone { Fragment, Stone }
+import ./stone { Exhibit, Fragment, FragmentId, Stone }
 
 pub fn sign(glyph: Str) -> Sign { Sign.parse(glyph) else panic("there's no sign {glyph}") }
 
@@ -79,4 +79,31 @@ pub fn confined(river: Str, wedge: Str) -> List<Source> {
   river.words()
     .list()
     .flat_map(one => line(wedge).others().signs().map(other => paper(one, other.glyph(), :wrong)))
+}
+
+// ba and do use up <> and ##, which leaves only == for ke. Following chains doesn't find that.
+pub fn papers_that_take_a_search() -> List<Source> {
+  confined("ba do", "<> ##") + confined("ke", "<> ## ==")
+}
+
+// Dr. Orlo has studied the first two fragments, which prove do ##, ba == and ke <>. The fragments
+// after those have `next_faces`, and every crust hides Wedge.
+pub fn orlo_view(next_faces: [Text], studied_by_you: [FragmentId]) -> View {
+  var faces: List<Text> = ["ba do", "do ke"] + next_faces
+  faces.grow_to(stone.fragment_count, "do so")
+  var studies = [0, 1].map(id => Study { scholar: :orlo, fragment: id })
+  for id in studied_by_you { studies.push(Study { scholar: :you, fragment: id }) }
+
+  View {
+    me: :orlo,
+    exhibits: faces.map(face => Exhibit { face: line(face), crusted_script: 1 }),
+    studies,
+    papers: [],
+    evidence: [parallel("ba do", "## =="), parallel("do ke", "<> ##")],
+  }
+}
+
+// A reply's lines, with one space between words, so that a test needn't know a table's widths.
+pub fn squeezed_lines(reply: Str) -> List<Text> {
+  reply.lines().map(printed => printed.words().list().join(" "))
 }

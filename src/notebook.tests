@@ -1,6 +1,7 @@
 import ./game { Game }
 import ./helpers {
   after_random_moves, after_three_guesses, after_three_studies, new_game, pair, session_after,
+  squeezed_lines,
 }
 import ./signs { word_count }
 
@@ -16,7 +17,7 @@ fn sample_game() -> Game {
 }
 
 test "the notes cross out what each clue says, and follow no chain" {
-  lines = notes(sample_game().view(:you)).lines().map(line => line.words().list().join(" "))
+  lines = squeezed_lines(notes(sample_game().view(:you)))
   expect lines[1] == `<> ## /\ == >> |+ :: AX EZ IV OK UL YR ET ba do ke li mu ra so`
   expect lines[2] == "ba . . ? . ? ? ? <> ? ? ? ? ? ? ? AX ? ? ? . ? ? ?"
   expect lines[3] == "do . . ? . ? ? ? ## . ? ? ? ? ? ? EZ . . . P . . ."
@@ -93,7 +94,7 @@ test "what the legend says of a mark is true of every pair that has it" (seed: I
 }
 
 test "a hint lists what you can prove, with what it earns" {
-  rows = hint(sample_game().view(:you)).lines()[1..].map(line => line.words().list()[..4].join(" "))
+  rows = squeezed_lines(hint(sample_game().view(:you)))[1..].map(row => row.cut_text(" about ").0)
   expect rows.sorted() == ["<> means EZ +5", "ke means == +2", "li means <> +5", "ra means ## +2"]
 }
 

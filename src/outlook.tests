@@ -1,23 +1,5 @@
-import ./game { Study }
-import ./helpers { line, pair, parallel }
+import ./helpers { orlo_view, pair }
 import ./journal { Paper }
-
-// Dr. Orlo has studied the first two fragments, which prove do ##, ba == and ke <>.
-fn orlo_view(studied_by_you: [FragmentId]) -> View {
-  var studies = [0, 1].map(fragment => Study { scholar: :orlo, fragment })
-  for fragment in studied_by_you { studies.push(Study { scholar: :you, fragment }) }
-
-  View {
-    me: :orlo,
-    exhibits: ["ba do", "do ke", "ba li"].map(face => Exhibit {
-      face: line(face),
-      crusted_script: 1,
-    }),
-    studies,
-    papers: [],
-    evidence: [parallel("ba do", "## =="), parallel("do ke", "<> ##")],
-  }
-}
 
 fn outlook(view: View) -> Outlook {
   var rng = random.new(1)
@@ -25,17 +7,18 @@ fn outlook(view: View) -> Outlook {
 }
 
 test "a claim gives nothing away to scholars who know nothing" {
-  expect outlook(orlo_view([])).giveaway(pair("ba", "==")) == Giveaway { matches: 0.0, credit: 0.0 }
+  expect outlook(orlo_view([], [])).giveaway(pair("ba", "=="))
+    == Giveaway { matches: 0.0, credit: 0.0 }
 }
 
 test "a claim gives away the other half of a fragment that someone else holds" {
-  estimates = outlook(orlo_view([2]))
+  estimates = outlook(orlo_view(["ba li"], [2]))
   expect estimates.giveaway(pair("ba", "==")) == Giveaway { matches: 1.0, credit: 2.0 }
   expect estimates.giveaway(pair("ke", "<>")).matches == 0.0
 }
 
 test "a word's second link gives away its third, as a footnote" {
-  var view = orlo_view([])
+  var view = orlo_view([], [])
   view.papers.push(Paper { author: :you, pair: pair("##", "OK"), verdict: :link, is_proven: false })
 
   view.evidence.push(view.papers[0].clue())
@@ -43,28 +26,26 @@ test "a word's second link gives away its third, as a footnote" {
 }
 
 test "a word's first link hands a breakthrough to whoever holds another" {
-  var view = orlo_view([3, 4])
-  for face in ["## ::", "## >>"] {
-    view.exhibits.push(Exhibit { face: line(face), crusted_script: 2 })
-  }
+  var view = orlo_view(["## ::", "## >>"], [2, 3])
+  for id in [2, 3] { view.exhibits[id].crusted_script = 2 }
 
   // Your match from ## to Tower goes from a link to a breakthrough.
   expect outlook(view).giveaway(pair("do", "##")) == Giveaway { matches: 1.0, credit: 3.0 }
 }
 
 test "someone with the same fragments may publish first" {
-  expect outlook(orlo_view([0])).chance_of_scoop(pair("do", "##")) == 0.0
-  expect outlook(orlo_view([0, 1])).chance_of_scoop(pair("do", "##")) == 1.0
+  expect outlook(orlo_view([], [0])).chance_of_scoop(pair("do", "##")) == 0.0
+  expect outlook(orlo_view([], [0, 1])).chance_of_scoop(pair("do", "##")) == 1.0
 }
 
 test "a fragment with one unknown sign promises a link, and a known one nothing" {
-  estimates = outlook(orlo_view([]))
+  estimates = outlook(orlo_view(["ba li"], []))
   expect estimates.prospect(2).credit == 2.0
   expect estimates.prospect(0) == Prospect { crossed_out: 0.0, credit: 0.0 }
 }
 
 test "a proven match is certain, and an open one isn't" {
-  estimates = outlook(orlo_view([]))
+  estimates = outlook(orlo_view([], []))
   expect estimates.chance_of(pair("do", "##")) == 1.0
   expect 0.0 < estimates.chance_of(pair("li", "::")) < 0.5
 }

@@ -1,5 +1,5 @@
 import ./deduction
-import ./helpers { after_three_studies, session_after }
+import ./helpers { after_three_studies, session_after, squeezed_lines }
 import ./outlook { Outlook }
 import ./signs { Sign, word_count }
 import ./stone { FragmentId }
@@ -15,7 +15,7 @@ test "a round shows your find, and only which fragments the rivals took" {
     You can't prove anything new yet. Your move?
     """
 
-  listing = session.respond("fragments").lines().map(line => line.words().list().join(" "))
+  listing = squeezed_lines(session.respond("fragments"))
   expect listing[1] == "1 li ra <> ## You"
   expect listing[10] == "10 AX EZ UL (River) Dr. Orlo"
 }
@@ -32,8 +32,7 @@ test "a rival's paper comes with an estimate, and says what it unlocks for you" 
 
 test "a rival's estimate counts a match that's new to you, though the other rival had it" {
   // You study nothing, and Prof. Quill takes the fragments that Dr. Orlo took, so she can be sure.
-  var session = Session(7)
-  for line in ["publish ra ==", "publish do |+"] { _ = session.respond(line) }
+  var session = session_after(7, ["publish ra ==", "publish do |+"])
   expect session.respond("publish |+ ET").contains("""
     Dr. Orlo publishes that == means EZ, and calls it proven.
       "By my estimate this gives away 1 match. So be it."
@@ -68,13 +67,12 @@ test "a hint sees that a rival has a match which takes a search to prove" {
   ]
 
   for move in moves { session.play(move) }
-  rows = session.respond("hint").lines()[1..].map(line => line.words().list().join(" "))
-  expect rows.sorted()
+  expect squeezed_lines(session.respond("hint"))[1..].sorted()
     == ["## means IV +2 about 1.0 100% likely", `/\ means EZ +2 about 1.0 100% likely`]
 }
 
 test "looking things up, a mistake or a refused move doesn't use the turn" {
-  var session = session_after(1, ["study 1", "study 2", "study 3"])
+  var session = after_three_studies()
   var untouched = copy session
   _ = session.respond(
     each(
@@ -206,7 +204,7 @@ test "the journal lists each paper, and a refusal says why" {
   expect session_after(1, []).respond("journal") == "Nothing has been published yet."
 
   var session = session_after(1, ["study 1", "study 2", "study 3", "publish ba ##"])
-  listing = session.respond("journal").lines().map(line => line.words().list().join(" "))
+  listing = squeezed_lines(session.respond("journal"))
   expect listing.size == session.game.papers.size
   expect listing[..2]
     == ["mu means AX Prof. Quill proven +2 link", "ba means ## You conjecture -3 wrong"]
