@@ -43,18 +43,37 @@ pub fn new_game(seed: Int) -> Game {
   Game.new(Stone.carve(edit rng))
 }
 
+// The chances that a random move is a study, or a true match. Any other move is a blind guess.
+pub data Odds { study: F64, true_match: F64 }
+
+// A move that the rules allow, for whoever's turn it is.
+pub fn random_move(game: Game, odds: Odds, edit rng: Rng) -> Move {
+  require not game.is_over()
+
+  loop {
+    drawn = rng.float()
+    move: Move = if drawn < odds.study {
+      :study(rng.below(stone.fragment_count))
+    } else {
+      pairs = if drawn < odds.study + odds.true_match {
+        game.stone.truth.matches()
+      } else {
+        all_pairs()
+      }
+
+      :publish(pairs[rng.below(pairs.size)])
+    }
+
+    if game.refusal(move) is none { return move }
+  }
+}
+
 // Up to six rounds of studies and blind guesses. It may be anyone's turn.
 pub fn after_random_moves(seed: Int, edit rng: Rng) -> Game {
   var game = new_game(seed)
   for _ in 0..rng.below(18) {
-    unstudied = game.view(game.turn).unstudied()
-    move: Move = if rng.chance(0.7) {
-      :study(unstudied[rng.below(unstudied.size)])
-    } else {
-      :publish(all_pairs()[rng.below(all_pairs().size)])
-    }
-
-    if game.refusal(move) is none { game.play(move) }
+    if game.is_over() { break }
+    game.play(random_move(game, Odds { study: 0.7, true_match: 0.0 }, edit rng))
   }
 
   game

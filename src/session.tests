@@ -1,8 +1,6 @@
 import ./deduction
-import ./helpers { after_three_studies, session_after, squeezed_lines }
+import ./helpers { Odds, after_three_studies, random_move, session_after, squeezed_lines }
 import ./outlook { Outlook }
-import ./signs { Sign, word_count }
-import ./stone { FragmentId }
 
 test "a round shows your find, and only which fragments the rivals took" {
   var session = Session(1)
@@ -129,13 +127,11 @@ test "a player who publishes only what's proven reaches the glossary" (seed: Int
   }
 }
 
-type Attempt = study(FragmentId) | publish(Match)
-
-test "after any moves, it's your turn or the game has ended" (seed: Int, attempts: List<Attempt>) {
+test "after any moves, it's your turn or the game has ended" (seed: Int, moves: List<Move>) {
   set_time_limit(120s)
   var session = Session(seed)
-  for attempt in attempts {
-    _ = session.respond(match attempt {
+  for move in moves {
+    _ = session.respond(match move {
       :study(id) => "study {id + 1}"
       :publish(pair) => "publish {pair}"
     })
@@ -146,22 +142,12 @@ test "after any moves, it's your turn or the game has ended" (seed: Int, attempt
   }
 }
 
-// A study, a true match or a blind guess. It may be a repeat.
-fn random_move(game: Game, edit rng: Rng) -> Move {
-  kind = rng.below(5)
-  if kind < 2 { return :study(rng.below(stone.fragment_count)) }
-  pair = game.stone.truth.matches()[rng.below(3 * word_count)]
-  if kind < 4 { return :publish(pair) }
-  :publish(Match { ..pair, second: Sign { ..pair.second, place: rng.below(word_count) } })
-}
-
 test "with the whole stone read, an estimate is what happens" (seed: Int) {
   set_time_limit(120s)
   var session = Session(seed), rng = random.new(seed)
   while not session.game.is_over() {
     game = session.game
-    move = random_move(game, edit rng)
-    if game.refusal(move) is not none { continue }
+    move = random_move(game, Odds { study: 0.4, true_match: 0.4 }, edit rng)
     session.play(move)
     :publish(pair) = move else continue
 
