@@ -1,39 +1,24 @@
 #!/usr/bin/env python3
 """Plays whole games against the built program, $PROGRAM, answering each prompt as it comes."""
-import itertools
-import os
 import random
 import re
 import signal
 import subprocess
 
-from referee import SCRIPTS, Referee
+from driver import PAIRS, PROGRAM, Game, hinted_move
+from referee import Referee
 
-PROGRAM = os.environ["PROGRAM"]
+EVERY_CLAIM = [f"publish {a} {b}" for a, b in PAIRS]
 signal.alarm(120)  # A reply that's stuck in a buffer would otherwise hang the test.
 
 
 def play_by_hints(seed):
-    game = subprocess.Popen([PROGRAM, "--seed", str(seed)], stdin=subprocess.PIPE, stdout=subprocess.PIPE, text=True)
-    lines = []
-
-    def read():
-        lines.append(game.stdout.readline())
-        return lines[-1]
-
-    def send(command):
-        print(command, file=game.stdin, flush=True)
-
-    while line := read():
-        if not line.endswith("Your move?\n"):
-            continue
-        send("hint")
-        if fragment := re.search(r"Fragment (\d+)", read()):
-            send("study " + fragment[1])
-        else:
-            send("publish " + " ".join(read().split()[:3]))
-    assert game.wait() == 0
-    return "".join(lines)
+    game = Game(seed)
+    while not game.is_over():
+        hint = game.ask("hint")
+        game.transcript += hint
+        game.play(hinted_move(hint))
+    return game.transcript
 
 
 def play_commands(seed, commands):
@@ -41,18 +26,14 @@ def play_commands(seed, commands):
     return subprocess.run([PROGRAM, "--seed", str(seed)], input=typed, capture_output=True, text=True, check=True).stdout
 
 
-def every_claim():
-    return [f"publish {a} {b}" for pair in itertools.combinations(SCRIPTS, 2) for a, b in itertools.product(*pair)]
-
-
 def play_by_guessing(seed):
     """Claims every possible match in turn, which makes for a long game."""
-    return play_commands(seed, every_claim())
+    return play_commands(seed, EVERY_CLAIM)
 
 
 def play_at_random(seed):
     """Mixes studies with guesses, and repeats some of each."""
-    commands = every_claim() * 2 + [f"study {number}" for number in range(1, 13)] * 25
+    commands = EVERY_CLAIM * 2 + [f"study {number}" for number in range(1, 13)] * 25
     random.Random(seed).shuffle(commands)
     return play_commands(seed, commands)
 
