@@ -2,6 +2,8 @@ import random
 import ./helpers {
   after_random_moves, after_three_guesses, after_three_studies, confined, pair, session_after,
 }
+import ./signs { word_count }
+import ./stone { Exhibit }
 
 fn reply_to(typed: Str) -> Text {
   var session = after_three_studies()
@@ -36,32 +38,30 @@ test "an open pair's lists take chains into account" {
 
 const no_fragment: Text = "\nNo single study is sure to settle it."
 
-fn points_to(reply: Str, number: Int) -> Bool {
-  reply.ends_with("\nStudying fragment {number} would settle it.")
-}
+fn pointer_to(number: Int) -> Text { "\nStudying fragment {number} would settle it." }
 
 test "the fragment that why points to may prove the pair or rule it out" {
   var session = after_three_studies()
-  expect points_to(session.respond(each("why ba >>", "why :: ba")), 4)
+  expect session.respond(each("why ba >>", "why :: ba")).ends_with(pointer_to(4))
   _ = session.respond("study 4")
   expect session.respond("why ba >>").starts_with("Your evidence proves")
   expect session.respond("why :: ba").starts_with("Your evidence rules out")
 }
 
 test "a fragment may settle a pair with the help of a paper" {
-  expect points_to(reply_to("why so UL"), 11)
+  expect reply_to("why so UL").ends_with(pointer_to(11))
 }
 
 test "or by a chain, though it shows neither sign" {
   var session = session_after(1, ["study 1", "study 2", "study 3", "publish mu |+", "study 7"])
-  expect points_to(session.respond("why do ::"), 4)
+  expect session.respond("why do ::").ends_with(pointer_to(4))
   _ = session.respond("study 4")
   expect session.respond("why do ::").starts_with("Your evidence proves")
 }
 
 test "of two fragments that would settle a pair, why takes the lower" {
   var session = session_after(7, ["study 2"])
-  expect points_to(session.respond("why mu <>"), 3)
+  expect session.respond("why mu <>").ends_with(pointer_to(3))
   _ = session.respond("study {each(3, 4)}")
   expect not session.respond("why mu <>").contains("leaves open")
 }
@@ -72,47 +72,52 @@ test "on the first turn, no fragment is sure to settle any pair" {
 }
 
 test "why passes over a fragment that would settle the pair only by luck" {
-  // Fragment 10 turns out to rule out both pairs, but to say so would give away what it hides.
-  var session = after_three_studies()
-  expect session.respond("why ba EZ").ends_with(no_fragment)
-  expect points_to(session.respond("why ba UL"), 11)
-  _ = session.respond("study 10")
-  expect session.respond("why ba {each("EZ", "UL")}").starts_with("Your evidence rules out")
+  // The lucky study turns out to rule the pair out, but to say so would give away what it hides.
+  (start, question, ending, lucky_study) = each(
+    (session_after(1, []), "why ba <>", no_fragment, "study 1"),
+    (after_three_studies(), "why ba EZ", no_fragment, "study 10"),
+    (after_three_studies(), "why ba UL", pointer_to(11), "study 10"),
+    (session_after(4, ["study 4"]), "why ra ##", pointer_to(3), "study 2"),
+  )
+
+  var session = start
+  expect session.respond(question).ends_with(ending)
+  _ = session.respond(lucky_study)
+  expect session.respond(question).starts_with("Your evidence rules out")
 }
 
-test "why says that no study is sure to settle a pair, where a lucky one would" {
-  var session = session_after(1, [])
-  expect session.respond("why ba <>").ends_with(no_fragment)
-  _ = session.respond("study 1")
-  expect session.respond("why ba <>").starts_with("Your evidence rules out")
+// Tries every line that the crust could hide, and not by the way that advice.stet lists them.
+fn is_sure_to_settle(view: View, id: FragmentId, asked: Match) -> Bool {
+  Exhibit { face, crusted_script } = view.exhibits[id]
+  held = sources.held_by(view)
+  for bits in 0..1 << word_count {
+    var crusted = Line { script: crusted_script, has: [false; word_count] }
+    for place in 0..word_count { crusted.has[place] = ((bits >> place) & 1) == 1 }
+    if crusted.size() != face.size() { continue }
+    found = Source.fragment(id, Fragment { face, crusted })
+    if sources.conclude(held + [found], asked) is none { return false }
+  }
+
+  true
 }
 
-test "why points to a sure fragment, though a lower one would happen to work" {
-  var session = session_after(4, ["study 4"])
-  expect points_to(session.respond("why ra ##"), 3)
-  _ = session.respond("study 2")
-  expect session.respond("why ra ##").starts_with("Your evidence rules out")
-}
-
-test "if a study would settle a pair, why names one, or says that it counts only sure ones" (
-  seed: Int,
-) {
+test "why names the first study that's sure to settle a pair, or says that none is" (seed: Int) {
   set_time_limit(120s)
   var rng = random.new(seed)
   game = after_random_moves(seed, edit rng)
   view = game.view(game.turn)
   for asked in rng.sample(helpers.all_pairs(), 3) {
     if sources.conclude(sources.held_by(view), asked) is not none { continue }
-    helpful = view.unstudied().filter(id => {
-      var later = copy game
-      later.play(:study(id))
-      sources.conclude(sources.held_by(later.view(view.me)), asked) is not none
-    })
-
     reply = why(view, asked)
-    expect helpful.is_empty()
-      or helpful.any(id => points_to(reply, id + 1))
-      or reply.contains(" sure ")
+    id = view.unstudied().first_where(one => is_sure_to_settle(view, one, asked)) else {
+      expect reply.ends_with(no_fragment)
+      continue
+    }
+
+    expect reply.ends_with(pointer_to(id + 1))
+    var later = copy game
+    later.play(:study(id))
+    expect sources.conclude(sources.held_by(later.view(view.me)), asked) is not none
   }
 }
 
