@@ -33,7 +33,7 @@ spec fn always_settles(exhibit: Exhibit, evidence: [Clue], pair: Match) -> Bool 
 spec fn is_worth_study(view: View, id: FragmentId, pair: Match) -> Bool {
   not view.studies.has(Study { scholar: view.me, fragment: id })
     and id < view.exhibits.size
-    and always_settles(view.exhibits[id], view.evidence, pair)
+    and always_settles(view.exhibits[id], view.evidence(), pair)
 }
 
 // The first unstudied fragment that's sure to prove the pair or rule it out.
@@ -45,8 +45,9 @@ pub fn fragment_to_settle(view: View, pair: Match) -> FragmentId? {
   }
 
   unstudied = view.unstudied()
+  evidence = view.evidence()
   for id in 0..stone.fragment_count {
-    if unstudied.has(id) and is_sure_to_settle(view.exhibits[id], view.evidence, pair) { return id }
+    if unstudied.has(id) and is_sure_to_settle(view.exhibits[id], evidence, pair) { return id }
   }
 
   none
@@ -69,10 +70,10 @@ pub proof fn advice_pays_off(now: Game, later: Game, me: Scholar, pair: Match) {
       and later.evidence(me) returns evidence
       and later.has_studied(me, id) {
     spec found = now.stone.fragments[id]
-    prove every clue in view.evidence { evidence.has(clue) }
+    prove every clue in view.evidence() { evidence.has(clue) }
     prove every reading: Reading {
       if fits(reading, evidence) {
-        fits(reading, view.evidence) and agrees(reading, :parallel(found.face, found.crusted))
+        fits(reading, view.evidence()) and agrees(reading, :parallel(found.face, found.crusted))
       }
     }
   }

@@ -135,10 +135,11 @@ fn whose(paper: Paper) -> Text {
 }
 
 fn open_pair(view: View, pair: Match) -> Text {
+  evidence = view.evidence()
   """
     Your evidence leaves open whether {pair}.
-      {could_mean(view.evidence, pair.first, pair.second.script)}
-      {could_mean(view.evidence, pair.second, pair.first.script)}
+      {could_mean(evidence, pair.first, pair.second.script)}
+      {could_mean(evidence, pair.second, pair.first.script)}
     {what_to_study(view, pair)}
     """
 }

@@ -6,7 +6,7 @@ import ./deduction
 import ./journal { Paper, Scholar, Verdict }
 import ./reading { Reading }
 import ./signs { Match }
-import ./stone { Exhibit, FragmentId, Stone }
+import ./stone { Exhibit, Fragment, FragmentId, Stone }
 
 pub type Move = study(FragmentId) | publish(Match)
 
@@ -19,11 +19,10 @@ pub data Study { scholar: Scholar, fragment: FragmentId }
 pub data View {
   me: Scholar,
   exhibits: List<Exhibit>,
-  cleaned: List<Line?> = [],  // What's under each fragment's crust, if they've studied it.
+  cleaned: List<Line?>,  // What's under each fragment's crust, if they've studied it.
   studies: List<Study>,
   papers: List<Paper>,
-  evidence: List<Clue>,
-}
+} where exhibits.size == stone.fragment_count and cleaned.size == stone.fragment_count
 
 pub type Game {
   pub readonly stone: Stone,
@@ -73,8 +72,7 @@ pub fn Game.evidence(self, scholar: Scholar) -> List<Clue> {
 
   claim fits(@stone.truth, result)
 
-  own = @studies.filter(study => study.scholar == scholar)
-  journal.public_evidence(@papers) + own.map(study => @stone.clue(study.fragment))
+  @view(scholar).evidence()
 }
 
 fn Game.cleaned_line(self, scholar: Scholar, id: FragmentId) -> Line? {
@@ -88,20 +86,42 @@ pub fn Game.view(self, me: Scholar) -> View {
     cleaned: List.filled_by(stone.fragment_count, id => @cleaned_line(me, id)),
     studies: @studies,
     papers: @papers,
-    evidence: @evidence(me),
   }
+}
+
+// Both lines of a fragment, if this scholar has studied it.
+pub fn View.fragment(self, id: FragmentId) -> Fragment? {
+  Fragment { face: @exhibits[id].face, crusted: try @cleaned[id] }
+}
+
+// What the journal and this scholar's own fragments say.
+pub fn View.evidence(self) -> List<Clue> {
+  claim every clue: Clue {
+    result.has(clue)
+      == ((any paper in @papers { clue == paper.clue() })
+        or (any id in 0..stone.fragment_count {
+          @fragment(id) is some(fragment) and clue == fragment.clue()
+        }))
+  }
+
+  var evidence = journal.public_evidence(@papers)
+  for id in 0..stone.fragment_count {
+    if @fragment(id) is some(fragment) { evidence.push(fragment.clue()) }
+  }
+
+  evidence
 }
 
 // Whether the match is unpublished, and this scholar's evidence forces it.
 pub spec fn View.can_prove(self, pair: Match) -> Bool {
-  is_forced(@evidence, pair) and every paper in @papers { paper.pair != pair }
+  is_forced(@evidence(), pair) and every paper in @papers { paper.pair != pair }
 }
 
 // The matches that this scholar could publish as proven.
 pub fn View.provable(self) -> List<Match> {
   claim every pair: Match { result.has(pair) == @can_prove(pair) }
 
-  deduction.forced_matches(@evidence).filter(pair => journal.paper_on(@papers, pair) is none)
+  deduction.forced_matches(@evidence()).filter(pair => journal.paper_on(@papers, pair) is none)
 }
 
 // Whether this scholar can prove the match now and couldn't before, and may still publish it.
@@ -121,12 +141,7 @@ pub fn View.newly_provable(self, before: View) -> List<Match> {
 
 // What this scholar would know if the journal stopped after this many papers.
 pub fn View.with_first_papers(self, count: Size) -> View {
-  fragments = @evidence.filter(clue => clue is :parallel(_, _))
-  View {
-    ..self,
-    papers: @papers[..count],
-    evidence: journal.public_evidence(@papers[..count]) + fragments,
-  }
+  View { ..self, papers: @papers[..count] }
 }
 
 pub fn View.unstudied(self) -> List<FragmentId> {
@@ -178,9 +193,14 @@ pub spec fn View.has_sure_move(self) -> Bool {
 
 // While the game lasts, nobody is stuck or has to guess.
 pub proof fn nobody_has_to_guess(game: Game, me: Scholar) {
-  claim if game.view(me) returns view and game.is_over() returns false { view.has_sure_move() }
+  claim if game.view(me) returns view
+      and view.evidence() returns _
+      and game.is_over() returns false {
+    view.has_sure_move()
+  }
 
   if game.view(me) returns view
+      and view.evidence() returns _
       and game.is_over() returns false
       and every id in 0..stone.fragment_count { game.has_studied(me, id) } {
     prove every pair: Match {

@@ -2,7 +2,7 @@
 import random { Rng }
 import ./clues { Clue, Line }
 import ./game { Game, Move, Study, View }
-import ./journal { Paper, Verdict }
+import ./journal { Paper, Scholar, Verdict }
 import ./session { Session }
 import ./signs { Match, Sign, word_count }
 import ./sources { Source }
@@ -113,13 +113,20 @@ pub fn orlo_view(next_faces: [Text], studied_by_you: [FragmentId]) -> View {
   var studies = [0, 1].map(id => Study { scholar: :orlo, fragment: id })
   for id in studied_by_you { studies.push(Study { scholar: :you, fragment: id }) }
 
+  var cleaned: List<Line?> = [line("## =="), line("<> ##")]
+  cleaned.grow_to(stone.fragment_count, none)
   View {
     me: :orlo,
     exhibits: faces.map(face => Exhibit { face: line(face), crusted_script: 1 }),
+    cleaned,
     studies,
     papers: [],
-    evidence: [parallel("ba do", "## =="), parallel("do ke", "<> ##")],
   }
+}
+
+// The scholar's view, if they could see under every crust and nobody knew it.
+pub fn all_seeing_view(game: Game, me: Scholar) -> View {
+  View { ..game.view(me), cleaned: game.stone.fragments.map(piece => some(piece.crusted)) }
 }
 
 // A reply's lines, with one space between words, so that a test needn't know a table's widths.

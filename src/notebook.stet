@@ -12,7 +12,7 @@ import ./sources { Conclusion }
 
 // Does the bookkeeping, and leaves the chains of deduction to the player.
 pub fn notes(view: View) -> Text {
-  grid = Grid.of(view.evidence)
+  grid = Grid.of(view.evidence())
   blocks = [block(view, grid, 0, 1), block(view, grid, 1, 2), block(view, grid, 2, 0)]
   rows = List.filled_by(blocks[0].size, at => "{blocks[0][at]}   {blocks[1][at]}   {blocks[2][at]}")
   """
@@ -52,7 +52,7 @@ fn offers(view: View) -> List<Offer> {
   // Whatever the journal forces is in every reading that fits, so any of them gives the same
   // verdict.
   var rng = random.new(0)
-  reading = deduction.imagine(view.evidence, edit rng)
+  reading = deduction.imagine(view.evidence(), edit rng)
   public = deduction.forced_matches(journal.public_evidence(view.papers))
   view.provable().map(pair => Offer {
     pair,

@@ -69,7 +69,7 @@ fn marks_in(page: Str) -> Map<Match, Text> {
 // What a player would take a legend's words to promise about a pair.
 fn is_true_of(meaning: Str, view: View, asked: Match) -> Bool {
   is_published = view.papers.any(paper => paper.pair == asked and paper.verdict != :wrong)
-  is_crossed_out = view.evidence.any(clue => deduction.rules_out([clue], asked))
+  is_crossed_out = view.evidence().any(clue => deduction.rules_out([clue], asked))
   match meaning {
     "published" => is_published
     "ruled out by one of your fragments, or a paper" => is_crossed_out

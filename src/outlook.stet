@@ -28,15 +28,16 @@ pub fn Outlook.new(view: View, edit rng: Rng) -> Outlook {
     every paper in view.papers { paper.pair != pair }
   }
 
+  evidence = view.evidence()
   var worlds = List<World>()
   for _ in 0..world_count {
-    worlds.push(world_of(view, deduction.imagine(view.evidence, edit rng)))
+    worlds.push(world_of(view, deduction.imagine(evidence, edit rng)))
   }
 
   Outlook {
     exhibits: view.exhibits,
     public: worked_out(journal.public_evidence(view.papers), worlds[0].reading),
-    own: worked_out(view.evidence, worlds[0].reading),
+    own: worked_out(evidence, worlds[0].reading),
     worlds,
   }
 }

@@ -20,8 +20,6 @@ test "a claim gives away the other half of a fragment that someone else holds" {
 test "a word's second link gives away its third, as a footnote" {
   var view = orlo_view([], [])
   view.papers.push(Paper { author: :you, pair: pair("##", "OK"), verdict: :link, is_proven: false })
-
-  view.evidence.push(view.papers[0].clue())
   expect outlook(view).giveaway(pair("do", "##")) == Giveaway { matches: 1.0, credit: 1.0 }
 }
 
@@ -58,7 +56,6 @@ test "the claim that ends the game gives nothing away" {
 
   last_word = game.stone.truth.matches_for(5)
   game.play(:publish(last_word[0]))
-  var view = game.view(:orlo)
-  view.evidence.push(:confirmed(last_word[1]))
+  view = helpers.all_seeing_view(game, :orlo)
   expect outlook(view).giveaway(last_word[1]) == Giveaway { matches: 0.0, credit: 0.0 }
 }

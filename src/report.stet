@@ -34,8 +34,8 @@ pub fn round(view: View, move: Move, answers: [Decision]) -> Text {
 fn own_turn(view: View, move: Move) -> List<Text> {
   match move {
     :study(id) => {
-      crusted = view.cleaned[id] else panic("a study cleans its fragment")
-      ["You study fragment {id + 1}:  {view.exhibits[id].face}  has the same words as  {crusted}"]
+      fragment = view.fragment(id) else panic("a study cleans its fragment")
+      ["You study fragment {id + 1}:  {fragment.face}  has the same words as  {fragment.crusted}"]
     }
     :publish(pair) => {
       paper = view.papers[place_in_journal(view, pair)]

@@ -25,7 +25,7 @@ spec fn may_choose(view: View, temper: Temper, move: Move) -> Bool {
   match move {
     :study(fragment) => not view.studies.has(Study { scholar: view.me, fragment })
     :publish(pair) => (every paper in view.papers { paper.pair != pair })
-      and if temper.least_chance is none { is_forced(view.evidence, pair) }
+      and if temper.least_chance is none { is_forced(view.evidence(), pair) }
   }
 }
 

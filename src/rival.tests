@@ -39,9 +39,9 @@ test "a footnote that takes a search to prove isn't called a held-back paper" {
   view = View {
     me: :orlo,
     exhibits: faces.map(face => Exhibit { face: line(face), crusted_script: 2 }),
+    cleaned: List.filled(stone.fragment_count, none),
     studies: [0, 1].map(fragment => Study { scholar: :you, fragment }),
     papers,
-    evidence: journal.public_evidence(papers),
   }
 
   var rng = random.new(1)

@@ -151,9 +151,7 @@ test "with the whole stone read, an estimate is what happens" (seed: Int) {
     session.play(move)
     :publish(pair) = move else continue
 
-    var view = game.view(game.turn)
-    view.evidence.append(game.stone.fragments.map(fragment => fragment.clue()))
-    estimates = Outlook(view, edit rng)
+    estimates = Outlook(helpers.all_seeing_view(game, game.turn), edit rng)
     others = Scholar.all.filter(scholar => scholar != game.turn)
     is_known_to_others = others.any(scholar => game.view(scholar).provable().has(pair))
     expect estimates.giveaway(pair).matches == F64(session.unlocked[pair])

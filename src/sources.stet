@@ -38,9 +38,7 @@ pub fn held_by(view: View) -> List<Source> {
 
   var held = List<Source>()
   for id in 0..stone.fragment_count {
-    if view.cleaned[id] is some(crusted) {
-      held.push(:fragment(id, Fragment { face: view.exhibits[id].face, crusted }))
-    }
+    if view.fragment(id) is some(fragment) { held.push(:fragment(id, fragment)) }
   }
 
   held + view.papers.map(paper => Source.paper(paper))
@@ -64,7 +62,7 @@ pub proof fn sources_are_the_evidence(game: Game, me: Scholar, reading: Reading)
       }
     }
 
-    prove every source in held { view.evidence.has(source.clue()) }
+    prove every source in held { evidence.has(source.clue()) }
     if all_agree(reading, held) {
       prove every clue in evidence { agrees(reading, clue) }
     }
