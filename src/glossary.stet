@@ -7,19 +7,23 @@ import ./reading { Word }
 import ./signs { Match, word_count }
 import ./sources { Conclusion, Source }
 
-// `unlocked` says how many matches each paper newly let the other scholars prove, and `held` says
-// what its author had to go on.
-pub fn page(game: Game, unlocked: Map<Match, Int>, held: Map<Match, List<Source>>) -> Text {
+// What the journal doesn't tell about a paper.
+pub data Backstory {
+  held: List<Source>,  // What its author had to go on.
+  unlocked: Size,      // How many matches it newly let the other scholars prove.
+}
+
+pub fn page(game: Game, backstories: Map<Match, Backstory>) -> Text {
   var rows: List<List<Text>> = [["Word", "Match", "Claimed by", "As", "Credit", "Unlocked"]]
-  for word in 0..word_count { rows.append(entry(game, word, unlocked)) }
+  for word in 0..word_count { rows.append(entry(game, word, backstories)) }
   for at, paper in game.papers.filter(paper => paper.verdict == :wrong) {
-    rows.push(row(if at == 0 { "(errata)" } else { "" }, paper, unlocked))
+    rows.push(row(if at == 0 { "(errata)" } else { "" }, paper, backstories))
   }
 
   """
     THE GLOSSARY
     {pages.columns(rows)}
-    {how_it_was_read(game.papers, held)}
+    {how_it_was_read(game.papers, backstories)}
     THE STONE READS
     {game.stone.text.verses.map(verse => "  {verse.translation}").join("\n")}
 
@@ -29,10 +33,10 @@ pub fn page(game: Game, unlocked: Map<Match, Int>, held: Map<Match, List<Source>
 }
 
 // A word's matches, in the order that they were published.
-fn entry(game: Game, word: Word, unlocked: Map<Match, Int>) -> List<List<Text>> {
+fn entry(game: Game, word: Word, backstories: Map<Match, Backstory>) -> List<List<Text>> {
   matches = game.stone.truth.matches_for(word)
   var rows =
-    game.papers.filter(paper => matches.has(paper.pair)).map(paper => row("", paper, unlocked))
+    game.papers.filter(paper => matches.has(paper.pair)).map(paper => row("", paper, backstories))
   for pair in matches {
     if journal.paper_on(game.papers, pair) is none { rows.push(["", "{pair}", "nobody"]) }
   }
@@ -41,19 +45,22 @@ fn entry(game: Game, word: Word, unlocked: Map<Match, Int>) -> List<List<Text>> 
   rows
 }
 
-fn row(heading: Text, paper: Paper, unlocked: Map<Match, Int>) -> List<Text> {
+fn row(heading: Text, paper: Paper, backstories: Map<Match, Backstory>) -> List<Text> {
   var cells = [heading] + pages.paper_row(paper)
-  if unlocked.get(paper.pair) is some(count) and count > 0 { cells.push("{count}") }
+  if backstories.get(paper.pair) is some(backstory) and backstory.unlocked > 0 {
+    cells.push("{backstory.unlocked}")
+  }
+
   cells
 }
 
 // Has a blank line on each side, or is just that one line if there's nothing to list.
-fn how_it_was_read(papers: [Paper], held: Map<Match, List<Source>>) -> Text {
+fn how_it_was_read(papers: [Paper], backstories: Map<Match, Backstory>) -> Text {
   discoveries = papers.filter(paper => paper.is_proven and paper.verdict is :link | :breakthrough)
   if discoveries.is_empty() { return "" }
   lines = discoveries.map(paper => {
-    at_hand = held.get(paper.pair) else panic("every paper's sources are recorded")
-    chosen = sources.choose(at_hand, Conclusion { pair: paper.pair, is_match: true })
+    backstory = backstories.get(paper.pair) else panic("every paper's sources are recorded")
+    chosen = sources.choose(backstory.held, Conclusion { pair: paper.pair, is_match: true })
     sentence = "{paper.pair}, by {paper.author.title}, from {explanation.in_brief(chosen)}."
     pages.wrapped("  {sentence}", indent: 4)
   })

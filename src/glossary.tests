@@ -8,7 +8,8 @@ test "the glossary credits each discovery, and lists wrong claims apart" {
   wrong = Match { first: matches[0].first, second: game.stone.truth.sign(1, 1) }
   for pair in [matches[2], wrong, matches[0]] { game.play(:publish(pair)) }
 
-  lines = squeezed_lines(page(game, Map.of_pairs([(matches[2], 2)]), Map()))
+  backstories = Map.of_pairs([(matches[2], Backstory { held: [], unlocked: 2 })])
+  lines = squeezed_lines(page(game, backstories))
   expect lines[2] == "{game.stone.text.nouns[0]} {matches[2]} You conjecture +2 link 2"
   expect lines[3] == "{matches[0]} Prof. Quill conjecture +5 breakthrough"
   expect lines[4] == "{matches[1]} nobody"

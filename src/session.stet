@@ -4,21 +4,20 @@ import random { Rng }
 import ./command
 import ./explanation
 import ./game { Game, Move }
-import ./glossary
+import ./glossary { Backstory }
 import ./journal { Scholar }
 import ./notebook
 import ./pages
 import ./report
 import ./rival { Decision, Temper }
 import ./signs { Match }
-import ./sources { Source }
+import ./sources
 import ./stone { Stone }
 
 pub type Session {
   game: Game,
   rng: Rng,
-  unlocked: Map<Match, Int> = Map(),  // What each paper gave away. It's secret until the glossary.
-  held: Map<Match, List<Source>> = Map(),  // What each paper's author knew. That's secret too.
+  backstories: Map<Match, Backstory> = Map(),  // One for each paper, secret until the glossary.
   answers: List<Decision> = [],  // What the rivals did and said after the player's latest move.
   pub readonly is_finished: Bool = false,
 }
@@ -116,7 +115,7 @@ pub fn Session.finish(edit self) -> Text uses nothing {
   claim @is_finished
 
   @is_finished = true
-  glossary.page(@game, @unlocked, @held)
+  glossary.page(@game, @backstories)
 }
 
 // Take two games that look the same to the player before and after they type a line, and in which
@@ -194,26 +193,22 @@ fn Session.play_round(edit self, move: Move) {
 fn Session.play(edit self, move: Move) {
   claim if succeeds { @game.turn == (old @game.turn).next() }
   claim if succeeds and move is :publish(pair) {
-    @unlocked.get(pair) == unlocked_between(old @game, @game).size
+    @backstories.get(pair) is some(backstory)
+      and backstory.held == sources.held_by((old @game).view(old @game.turn))
+      and backstory.unlocked == unlocked_between(old @game, @game).size
   }
 
   claim every pair: Match {
-    if fails or move != :publish(pair) { @unlocked.get(pair) == (old @unlocked).get(pair) }
-  }
-
-  claim if succeeds and move is :publish(pair) {
-    @held.get(pair) == sources.held_by((old @game).view(old @game.turn))
-  }
-
-  claim every pair: Match {
-    if fails or move != :publish(pair) { @held.get(pair) == (old @held).get(pair) }
+    if fails or move != :publish(pair) { @backstories.get(pair) == (old @backstories).get(pair) }
   }
 
   before = @game
   @game.play(move)
   if move is :publish(pair) {
-    @unlocked[pair] = unlocked_between(before, @game).size
-    @held[pair] = sources.held_by(before.view(before.turn))
+    @backstories[pair] = Backstory {
+      held: sources.held_by(before.view(before.turn)),
+      unlocked: unlocked_between(before, @game).size,
+    }
   }
 }
 

@@ -121,7 +121,7 @@ test "a player who publishes only what's proven reaches the glossary" (seed: Int
   }
 
   expect session.game.is_over() and reply.contains("settles every sign.\n\nTHE GLOSSARY")
-  expect session.game.papers.last() is some(last) and session.unlocked.get(last.pair) == 0
+  expect session.game.papers.last() is some(last) and session.backstories[last.pair].unlocked == 0
   for paper in session.game.papers {
     expect reply.lines().any(line => line.contains("{paper.pair}  {paper.author.title}"))
   }
@@ -154,7 +154,7 @@ test "with the whole stone read, an estimate is what happens" (seed: Int) {
     estimates = Outlook(helpers.all_seeing_view(game, game.turn), edit rng)
     others = Scholar.all.filter(scholar => scholar != game.turn)
     is_known_to_others = others.any(scholar => game.view(scholar).provable().has(pair))
-    expect estimates.giveaway(pair).matches == F64(session.unlocked[pair])
+    expect estimates.giveaway(pair).matches == F64(session.backstories[pair].unlocked)
     expect estimates.chance_of_scoop(pair) == if is_known_to_others { 1.0 } else { 0.0 }
     expect session.game.papers.last() is some(paper)
       and estimates.credit(pair) == F64(paper.verdict.credit)

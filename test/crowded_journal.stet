@@ -2,10 +2,10 @@
 import random
 import /src/explanation
 import /src/game { Game }
-import /src/glossary
+import /src/glossary { Backstory }
 import /src/notebook
 import /src/signs { Match, Sign, word_count }
-import /src/sources { Source }
+import /src/sources
 import /src/stone { Stone }
 
 fn all_pairs() -> List<Match> {
@@ -24,7 +24,7 @@ fn time_reply(edit slowest: Duration, reply: fn() -> Text) {
 // Each scholar studies some fragments. Then they publish wrong claims, and at last the true ones.
 fn slowest_reply(seed: Int, study_count: Size, wrong_count: Size) -> Duration {
   var rng = random.new(seed), slowest = 0s
-  var game = Game(Stone.carve(edit rng)), held = Map<Match, List<Source>>()
+  var game = Game(Stone.carve(edit rng)), backstories = Map<Match, Backstory>()
   for id in rng.sample(List.filled_by(stone.fragment_count, id => id), study_count) {
     for _ in 0..3 { game.play(:study(id)) }
   }
@@ -38,11 +38,11 @@ fn slowest_reply(seed: Int, study_count: Size, wrong_count: Size) -> Duration {
       for pair in all_pairs() { time_reply(edit slowest, () => explanation.why(view, pair)) }
     }
 
-    held[claimed] = sources.held_by(view)
+    backstories[claimed] = Backstory { held: sources.held_by(view), unlocked: 0 }
     game.play(:publish(claimed))
   }
 
-  time_reply(edit slowest, () => glossary.page(game, Map(), held))
+  time_reply(edit slowest, () => glossary.page(game, backstories))
   slowest
 }
 
