@@ -117,10 +117,10 @@ fn can_trade(grid: Grid, reading: Reading, sign: Sign) -> Bool {
   false
 }
 
-// Whether the sign is open to both of the word's signs in the other scripts.
+// Whether the sign may match both of the word's signs in the other scripts.
 fn may_mean(grid: Grid, reading: Reading, sign: Sign, word: Word) -> Bool {
-  grid.is_open(sign, reading.sign((sign.script + 1) % 3, word))
-    and grid.is_open(sign, reading.sign((sign.script + 2) % 3, word))
+  grid.may_match(sign, reading.sign((sign.script + 1) % 3, word))
+    and grid.may_match(sign, reading.sign((sign.script + 2) % 3, word))
 }
 
 fn grid_forces(take grid: Grid, pair: Match) -> Bool {
@@ -139,10 +139,10 @@ fn search(take grid: Grid, edit rng: Rng) -> Reading? {
 
   claim terminates
   claim never panics except ["deep recursion"]
-  decreases grid.open_cells()
+  decreases grid.uncrossed_cell_count()
 
   grid.follow_chains()
-  proof grids.narrowing_closes_cells(grid, old grid)
+  proof grids.narrowing_crosses_out_cells(grid, old grid)
   (sign, script) = tightest_choice(grid) else return read_off(grid)
   candidate = try rng.choice(grid.candidates(sign, script))
   guess = Match.between(sign, candidate) else panic("a sign is settled in its own script")
@@ -196,7 +196,7 @@ fn read_off(grid: Grid) -> Reading {
     for place in 0..word_count {
       invariant every done: Sign {
         if done.script < script or (done.script == script and done.place < place) {
-          grid.is_open(done, Sign { script: 0, place: reading.word(done) })
+          grid.may_match(done, Sign { script: 0, place: reading.word(done) })
         }
       }
 
@@ -207,7 +207,7 @@ fn read_off(grid: Grid) -> Reading {
   }
 
   prove every a: Sign, b: Sign {
-    if reading.word(a) == reading.word(b) { grid.is_open(a, b) }
+    if reading.word(a) == reading.word(b) { grid.may_match(a, b) }
   } by {
     river_joins(grid, a, b, Sign { script: 0, place: reading.word(a) })
   }

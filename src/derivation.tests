@@ -61,7 +61,10 @@ test "simple steps reach all that the grid's chains do" (seed: Int) {
   for asked in rng.sample(helpers.all_pairs(), 3) + rng.sample(stone.truth.matches(), 2) {
     conclusion = Conclusion { pair: asked, is_match: stone.truth.has(asked) }
     found = simple_steps(held, conclusion)
-    if grid.pins(asked) or not grid.is_open(asked.first, asked.second) { expect found is not none }
+    if grid.pins(asked) or not grid.may_match(asked.first, asked.second) {
+      expect found is not none
+    }
+
     if found is some(route) {
       expect steps.check(route, route.flat_map(step => step.sources), conclusion)
     }

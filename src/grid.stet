@@ -10,16 +10,16 @@ import ./signs { Match, Place, Script, Sign, word_count }
 type Row = [[Bool; word_count]; 3]
 
 pub type Grid { rows: [[Row; word_count]; 3] }
-  claim every a: Sign, b: Sign { @is_open(a, b) == @is_open(b, a) }
+  claim every a: Sign, b: Sign { @may_match(a, b) == @may_match(b, a) }
   // No sign means another of its own script.
   claim every a: Sign, b: Sign {
-    if a.script == b.script and @is_open(a, b) { a == b }
+    if a.script == b.script and @may_match(a, b) { a == b }
   }
 
 // Whether none of the reading's matches has been crossed out.
 pub spec fn Grid.allows(self, reading: Reading) -> Bool {
   every a: Sign, b: Sign {
-    if reading.word(a) == reading.word(b) { @is_open(a, b) }
+    if reading.word(a) == reading.word(b) { @may_match(a, b) }
   }
 }
 
@@ -33,35 +33,35 @@ pub spec fn Grid.forces(self, pair: Match) -> Bool {
 // Whether all that the other grid has crossed out is crossed out here too.
 pub spec fn Grid.is_within(self, other: Grid) -> Bool {
   every a: Sign, b: Sign {
-    if @is_open(a, b) { other.is_open(a, b) }
+    if @may_match(a, b) { other.may_match(a, b) }
   }
 }
 
 // Whether some sign of this script may mean both a and b.
 pub spec fn Grid.is_linked(self, a: Sign, b: Sign, script: Script) -> Bool {
   any place in 0..word_count {
-    @is_open(a, Sign { script, place }) and @is_open(b, Sign { script, place })
+    @may_match(a, Sign { script, place }) and @may_match(b, Sign { script, place })
   }
 }
 
 // Whether the sign may mean this one, and no other of its script.
 pub spec fn Grid.is_only_candidate(self, sign: Sign, only: Sign) -> Bool {
   every place in 0..word_count {
-    @is_open(sign, Sign { script: only.script, place }) == (place == only.place)
+    @may_match(sign, Sign { script: only.script, place }) == (place == only.place)
   }
 }
 
 // Whether all the sign's candidates in a script are crossed out, except perhaps this one.
 pub spec fn Grid.has_no_other(self, sign: Sign, candidate: Sign) -> Bool {
   every other: Sign {
-    if other.script == candidate.script and @is_open(sign, other) { other == candidate }
+    if other.script == candidate.script and @may_match(sign, other) { other == candidate }
   }
 }
 
 // Whether no sign that's on one line may mean a sign that's missing from the other.
 pub spec fn Grid.has_compared(self, a: Line, b: Line) -> Bool {
   every x: Sign, y: Sign {
-    if x.script == a.script and y.script == b.script and @is_open(x, y) {
+    if x.script == a.script and y.script == b.script and @may_match(x, y) {
       a.has[x.place] == b.has[y.place]
     }
   }
@@ -73,20 +73,20 @@ pub spec fn Grid.has_noted(self, clue: Clue) -> Bool {
     :parallel(a, b) => @has_compared(a, b)
     :confirmed(pair) =>
       @has_no_other(pair.first, pair.second) and @has_no_other(pair.second, pair.first)
-    :refuted(pair) => not @is_open(pair.first, pair.second)
+    :refuted(pair) => not @may_match(pair.first, pair.second)
   }
 }
 
-// Whether each open match from Wedge to Tower can also be reached by way of River.
+// Whether each Wedge and Tower sign that may match can also be linked by way of River.
 pub spec fn Grid.is_chained(self) -> Bool {
   every a: Sign, b: Sign {
-    if a.script == 1 and b.script == 2 and @is_open(a, b) { @is_linked(a, b, 0) }
+    if a.script == 1 and b.script == 2 and @may_match(a, b) { @is_linked(a, b, 0) }
   }
 }
 
 // Any two signs of different scripts may mean the same.
 fn Grid.blank() -> Grid {
-  claim every a: Sign, b: Sign { result.is_open(a, b) == (a.script != b.script or a == b) }
+  claim every a: Sign, b: Sign { result.may_match(a, b) == (a.script != b.script or a == b) }
 
   var rows = [[[[true; word_count]; 3]; word_count]; 3]
   for script in 0..3 {
@@ -108,15 +108,18 @@ pub fn Grid.of(evidence: [Clue]) -> Grid {
   grid
 }
 
-pub fn Grid.is_open(self, a: Sign, b: Sign) -> Bool { @rows[a.script][a.place][b.script][b.place] }
+// Whether the pair hasn't been crossed out. The evidence may still settle it, either way.
+pub fn Grid.may_match(self, a: Sign, b: Sign) -> Bool {
+  @rows[a.script][a.place][b.script][b.place]
+}
 
 pub fn Grid.candidates(self, sign: Sign, script: Script) -> List<Sign> {
-  claim every other in result { other.script == script and @is_open(sign, other) }
+  claim every other in result { other.script == script and @may_match(sign, other) }
   claim every reading: Reading {
     if @allows(reading) { result.has(reading.counterpart(sign, script)) }
   }
 
-  signs.signs_of(script).filter(other => @is_open(sign, other))
+  signs.signs_of(script).filter(other => @may_match(sign, other))
 }
 
 pub fn Grid.candidate_count(self, sign: Sign, script: Script) -> Int {
@@ -124,11 +127,13 @@ pub fn Grid.candidate_count(self, sign: Sign, script: Script) -> Int {
   claim (result == 1) == (@only_candidate(sign, script) is not none)
 
   row = @rows[sign.script][sign.place][script]
-  prove if row.count(is_open => is_open) == 1 { @only_candidate(sign, script) is not none } by {
+  prove if row.count(is_candidate => is_candidate) == 1 {
+    @only_candidate(sign, script) is not none
+  } by {
     if row.find(true) is some(place) { prove @is_only_candidate(sign, Sign { script, place }) }
   }
 
-  row.count(is_open => is_open)
+  row.count(is_candidate => is_candidate)
 }
 
 // Returns the sign's counterpart in this script, if just one candidate is left.
@@ -145,7 +150,7 @@ pub fn Grid.only_candidate(self, sign: Sign, script: Script) -> Sign? {
 
   var found: Place? = none
   for place in 0..word_count {
-    if not @is_open(sign, Sign { script, place }) { continue }
+    if not @may_match(sign, Sign { script, place }) { continue }
     if found is not none { return none }
     found = place
   }
@@ -182,8 +187,8 @@ pub fn Grid.note(edit self, clue: Clue) {
 
 fn Grid.cross_out(edit self, a: Sign, b: Sign) {
   claim every x: Sign, y: Sign {
-    @is_open(x, y)
-      == ((old self).is_open(x, y) and not (x == a and y == b) and not (x == b and y == a))
+    @may_match(x, y)
+      == ((old self).may_match(x, y) and not (x == a and y == b) and not (x == b and y == a))
   }
 
   claim every reading: Reading {
@@ -228,7 +233,7 @@ fn Grid.compare(edit self, a: Line, b: Line) {
         if x.script == a.script
             and y.script == b.script
             and (x.place < i or (x.place == i and y.place < j))
-            and @is_open(x, y) {
+            and @may_match(x, y) {
           a.has[x.place] == b.has[y.place]
         }
       }
@@ -252,7 +257,7 @@ pub fn Grid.follow_chains(edit self) {
   claim terminates
 
   loop {
-    decreases @open_cells()
+    decreases @uncrossed_cell_count()
 
     before = copy self
     for script in 0..3 {
@@ -262,7 +267,7 @@ pub fn Grid.follow_chains(edit self) {
           if a.script == 1
               and b.script == 2
               and (script > 1 or (script == 1 and a.place < place))
-              and @is_open(a, b) {
+              and @may_match(a, b) {
             before.is_linked(a, b, 0)
           }
         }
@@ -272,7 +277,7 @@ pub fn Grid.follow_chains(edit self) {
       }
     }
 
-    proof narrowing_closes_cells(self, before)
+    proof narrowing_crosses_out_cells(self, before)
     if self == before { return }
   }
 }
@@ -281,7 +286,7 @@ pub fn Grid.follow_chains(edit self) {
 fn Grid.narrow(edit self, sign: Sign, script: Script, via: Script) {
   claim @is_within(old self)
   claim every other: Sign {
-    if other.script == script and @is_open(sign, other) { (old self).is_linked(sign, other, via) }
+    if other.script == script and @may_match(sign, other) { (old self).is_linked(sign, other, via) }
   }
 
   claim every reading: Reading {
@@ -291,13 +296,13 @@ fn Grid.narrow(edit self, sign: Sign, script: Script, via: Script) {
   for place in 0..word_count {
     invariant @is_within(old self)
     invariant every other: Sign {
-      if other.script == script and other.place < place and @is_open(sign, other) {
+      if other.script == script and other.place < place and @may_match(sign, other) {
         (old self).is_linked(sign, other, via)
       }
     }
 
     candidate = Sign { script, place }
-    if @is_open(sign, candidate) and not @has_link(sign, candidate, via) {
+    if @may_match(sign, candidate) and not @has_link(sign, candidate, via) {
       @cross_out(sign, candidate)
     }
   }
@@ -318,7 +323,9 @@ fn Grid.has_link(self, a: Sign, b: Sign, script: Script) -> Bool {
   }
 
   for place in 0..word_count {
-    if @is_open(a, Sign { script, place }) and @is_open(b, Sign { script, place }) { return true }
+    if @may_match(a, Sign { script, place }) and @may_match(b, Sign { script, place }) {
+      return true
+    }
   }
 
   false
@@ -328,8 +335,8 @@ pub fn Grid.pins(self, pair: Match) -> Bool {
   @only_candidate(pair.first, pair.second.script) == pair.second
 }
 
-// How many matches are still possible.
-pub fn Grid.open_count(self) -> Int {
+// How many pairs of signs from different scripts haven't been crossed out.
+pub fn Grid.uncrossed_pair_count(self) -> Int {
   var count = 0
   for script in 0..3 {
     for place in 0..word_count {

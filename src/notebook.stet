@@ -41,7 +41,7 @@ fn block(view: View, grid: Grid, down: Script, across: Script) -> List<Text> {
 }
 
 fn mark(view: View, grid: Grid, a: Sign, b: Sign) -> Char {
-  if not grid.is_open(a, b) { return '.' }
+  if not grid.may_match(a, b) { return '.' }
   if view.papers.any(paper => Match.between(a, b) == paper.pair) { 'P' } else { '?' }
 }
 

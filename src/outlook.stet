@@ -132,7 +132,9 @@ pub fn Outlook.giveaway(self, pair: Match) -> Giveaway {
   for world in @worlds {
     news: Clue = if world.reading.has(pair) { :confirmed(pair) } else { :refuted(pair) }
     public = world.after(@public, news)
-    if public.open_count() == 3 * word_count { continue }  // The game would end, so nobody gains.
+
+    // The game would end, so nobody gains.
+    if public.uncrossed_pair_count() == 3 * word_count { continue }
 
     informed = world.others.map(grid => world.after(grid, news))
     for word in 0..word_count {
@@ -153,7 +155,7 @@ pub fn Outlook.prospect(self, fragment: FragmentId) -> Prospect {
   var crossed_out = 0, credit = 0
   for world in @worlds {
     informed = world.after(@own, imagined_clue(@exhibits[fragment], world.reading))
-    crossed_out += @own.open_count() - informed.open_count()
+    crossed_out += @own.uncrossed_pair_count() - informed.uncrossed_pair_count()
     for pair in world.unpublished {
       if informed.pins(pair) and not @own.pins(pair) { credit += world.credit(@public, pair) }
     }

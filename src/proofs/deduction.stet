@@ -23,11 +23,11 @@ pub proof fn one_reading_settles(evidence: [Clue], known: Reading) {
   }
 }
 
-// In a settled grid, two signs that are open to the same River sign are open to each other.
+// In a settled grid, two signs that may match the same River sign may match each other.
 proof fn river_joins(grid: Grid, a: Sign, b: Sign, river: Sign) {
   require is_settled(grid), grid.is_chained(), river.script == 0
-  require grid.is_open(a, river), grid.is_open(b, river)
-  claim grid.is_open(a, b)
+  require grid.may_match(a, river), grid.may_match(b, river)
+  claim grid.may_match(a, b)
 
   // The hard case is a Wedge sign and a Tower sign, whose one match has to run by way of River.
   spec wedge = if a.script == 1 { a } else { b }

@@ -2,7 +2,7 @@
 part of grid
 
 proof fn allows_pair(grid: Grid, reading: Reading, a: Sign, b: Sign) {
-  claim if grid.allows(reading) and reading.word(a) == reading.word(b) { grid.is_open(a, b) }
+  claim if grid.allows(reading) and reading.word(a) == reading.word(b) { grid.may_match(a, b) }
 }
 
 proof fn last_candidate_matches(grid: Grid, reading: Reading, sign: Sign, candidate: Sign) {
@@ -16,9 +16,9 @@ pub proof fn last_candidate_is_pinned(grid: Grid, reading: Reading, pair: Match)
   require grid.allows(reading), reading.has(pair), grid.has_no_other(pair.first, pair.second)
   claim grid.pins(pair)
 
-  prove grid.is_open(pair.first, pair.second)
+  prove grid.may_match(pair.first, pair.second)
   prove every place in 0..word_count {
-    if grid.is_open(pair.first, Sign { script: pair.second.script, place }) {
+    if grid.may_match(pair.first, Sign { script: pair.second.script, place }) {
       place == pair.second.place
     }
   } by {
@@ -31,7 +31,7 @@ pub proof fn last_candidate_is_pinned(grid: Grid, reading: Reading, pair: Match)
 proof fn is_last_candidate(grid: Grid, sign: Sign, candidate: Sign, other: Sign) {
   require grid.has_no_other(sign, candidate),
     other.script == candidate.script,
-    grid.is_open(sign, other)
+    grid.may_match(sign, other)
   claim other == candidate
 }
 
@@ -77,9 +77,9 @@ proof fn noted_clue_agrees(grid: Grid, reading: Reading, clue: Clue) {
 const sign_count = 3 * word_count
 
 // Numbers every cell, so that they can be counted.
-spec fn Grid.is_open_at(self, cell: Int) -> Bool {
+spec fn Grid.is_uncrossed_at(self, cell: Int) -> Bool {
   0 <= cell < sign_count * sign_count
-    and @is_open(sign_at(cell / sign_count), sign_at(cell % sign_count))
+    and @may_match(sign_at(cell / sign_count), sign_at(cell % sign_count))
 }
 
 spec fn sign_at(index: Int) -> Sign {
@@ -88,30 +88,33 @@ spec fn sign_at(index: Int) -> Sign {
   Sign { script: index / word_count, place: index % word_count }
 }
 
-pub spec fn Grid.open_cells(self) -> Int {
+// A pair has two cells, one each way round, and each sign has one with itself.
+pub spec fn Grid.uncrossed_cell_count(self) -> Int {
   claim result >= 0
 
-  range_list(0, sign_count * sign_count).count(cell => @is_open_at(cell))
+  range_list(0, sign_count * sign_count).count(cell => @is_uncrossed_at(cell))
 }
 
 // This is why following chains and searching come to an end.
-pub proof fn narrowing_closes_cells(narrower: Grid, wider: Grid) {
+pub proof fn narrowing_crosses_out_cells(narrower: Grid, wider: Grid) {
   require narrower.is_within(wider)
-  claim narrower == wider or narrower.open_cells() < wider.open_cells()
+  claim narrower == wider or narrower.uncrossed_cell_count() < wider.uncrossed_cell_count()
 
   prove every a: Sign, b: Sign {
-    if narrower.is_open(a, b) != wider.is_open(a, b) { narrower.open_cells() < wider.open_cells() }
+    if narrower.may_match(a, b) != wider.may_match(a, b) {
+      narrower.uncrossed_cell_count() < wider.uncrossed_cell_count()
+    }
   } by {
     spec cell = (a.script * word_count + a.place) * sign_count + b.script * word_count + b.place
 
-    fewer_open(narrower, wider, cell, sign_count * sign_count)
+    fewer_uncrossed(narrower, wider, cell, sign_count * sign_count)
   }
 
-  if narrower.open_cells() >= wider.open_cells() { same_cells(narrower, wider) }
+  if narrower.uncrossed_cell_count() >= wider.uncrossed_cell_count() { same_cells(narrower, wider) }
 }
 
 proof fn same_cells(one: Grid, other: Grid) {
-  require every a: Sign, b: Sign { one.is_open(a, b) == other.is_open(a, b) }
+  require every a: Sign, b: Sign { one.may_match(a, b) == other.may_match(a, b) }
   claim one == other
 
   prove every script: Script, place: Place, across: Script, column: Place {
@@ -122,18 +125,20 @@ proof fn same_cells(one: Grid, other: Grid) {
 }
 
 proof fn same_cell(one: Grid, other: Grid, a: Sign, b: Sign) {
-  require every x: Sign, y: Sign { one.is_open(x, y) == other.is_open(x, y) }
-  claim one.is_open(a, b) == other.is_open(a, b)
+  require every x: Sign, y: Sign { one.may_match(x, y) == other.may_match(x, y) }
+  claim one.may_match(a, b) == other.may_match(a, b)
 }
 
-proof fn fewer_open(narrower: Grid, wider: Grid, closed: Int, end: Int) {
-  require 0 <= closed, 0 <= end, wider.is_open_at(closed) and not narrower.is_open_at(closed)
+proof fn fewer_uncrossed(narrower: Grid, wider: Grid, crossed: Int, end: Int) {
+  require 0 <= crossed,
+    0 <= end,
+    wider.is_uncrossed_at(crossed) and not narrower.is_uncrossed_at(crossed)
   require every cell in 0..end {
-    if narrower.is_open_at(cell) { wider.is_open_at(cell) }
+    if narrower.is_uncrossed_at(cell) { wider.is_uncrossed_at(cell) }
   }
 
-  claim range_list(0, end).count(cell => narrower.is_open_at(cell)) + Int(closed < end)
-    <= range_list(0, end).count(cell => wider.is_open_at(cell))
+  claim range_list(0, end).count(cell => narrower.is_uncrossed_at(cell)) + Int(crossed < end)
+    <= range_list(0, end).count(cell => wider.is_uncrossed_at(cell))
 
-  if end > 0 { fewer_open(narrower, wider, closed, end - 1) }
+  if end > 0 { fewer_uncrossed(narrower, wider, crossed, end - 1) }
 }
