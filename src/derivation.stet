@@ -20,8 +20,8 @@ type Derivation {
 const most_rounds = 2 * word_count * (3 * word_count * 2)
 
 // The sources have to force the conclusion, with none to spare.
-pub fn explain(listed: [Source], conclusion: Conclusion) -> List<Step> {
-  claim steps.explain(result, listed, conclusion)
+pub fn find_steps(listed: [Source], conclusion: Conclusion) -> List<Step> {
+  claim steps.is_explanation(result, listed, conclusion)
 
   by_cases = Step { fact: steps.statements_of(conclusion)[0], rule: :cases, sources: copy listed }
   found = simple_steps(listed, conclusion) else [by_cases]
@@ -87,7 +87,7 @@ fn Derivation.add(edit self, step: Step) {
   at = @steps.size
   @routes.push(@route_to(step) + [at])
   @steps.push(step)
-  for fact in readings_of(step.fact) {
+  for fact in from_both_sides(step.fact) {
     @entries.get_or_insert((fact.sign, fact.options.script), [])
       .push(Entry { at, options: fact.options })
   }
@@ -95,7 +95,7 @@ fn Derivation.add(edit self, step: Step) {
 
 // A fact can be read from either side. But it takes a step to say that a match leaves other signs
 // without its two.
-fn readings_of(fact: Fact) -> List<Fact> {
+fn from_both_sides(fact: Fact) -> List<Fact> {
   reversed = match fact.options.signs() {
     [only] => [Fact.about(only, fact.sign, true)]
     else => fact.options.others().signs().map(other => Fact.about(other, fact.sign, false))

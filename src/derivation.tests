@@ -6,7 +6,7 @@ import ./steps { Rule }
 
 fn rules_for(listed: [Source], a: Str, b: Str) -> List<Rule> {
   conclusion = sources.conclude(listed, pair(a, b)) else panic("the pair is open")
-  explain(listed, conclusion).map(step => step.rule)
+  find_steps(listed, conclusion).map(step => step.rule)
 }
 
 test "a fragment can rule a pair out in one step" {

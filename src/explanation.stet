@@ -1,4 +1,4 @@
-// Answers `why`. It's drawn from the player's own View, so it knows no more than they do.
+// The reply to `why`. It's drawn from the player's own View, so it knows no more than they do.
 import ./advice
 import ./clues { Clue, Line }
 import ./deduction
@@ -22,7 +22,7 @@ pub fn why(view: View, pair: Match) -> Text {
     """
 
   if chosen.any(source => source.is_paper_on(pair)) { return grounds }
-  "{grounds}\nStep by step:\n{step_by_step(derivation.explain(chosen, conclusion))}"
+  "{grounds}\nStep by step:\n{step_by_step(derivation.find_steps(chosen, conclusion))}"
 }
 
 fn one_of(listed: [Sign]) -> Text { pages.series(listed.map(sign => "{sign.glyph()}"), "or") }

@@ -201,7 +201,7 @@ test "a pair that's in the journal needs no steps" {
 test "a step that takes trying each case names every source" {
   listed = confined("ba do li", "<> ## ==")
   conclusion = sources.conclude(listed, pair("ke", "<>")) else panic("the pair is open")
-  text = step_by_step(derivation.explain(listed, conclusion))
+  text = step_by_step(derivation.find_steps(listed, conclusion))
   expect text.starts_with("  1. ke doesn't mean <>,")
   expect text.contains("though that takes trying each case,")
   expect listed.all(source => text.contains(in_full(source)))
@@ -225,7 +225,7 @@ test "three fragments can be enough to take trying each case" {
 test "two signs can take two others between them" {
   listed = confined("ba do", "<> ##")
   conclusion = sources.conclude(listed, pair("ke", "<>")) else panic("the pair is open")
-  expect step_by_step(derivation.explain(listed, conclusion)).lines().last_items(2) == [
+  expect step_by_step(derivation.find_steps(listed, conclusion)).lines().last_items(2) == [
     " 13. ke doesn't mean <>,",
     "     because <> and ## are taken by ba and do between them (steps 6 and 12).",
   ]

@@ -28,7 +28,7 @@ pub fn page(game: Game, backstories: Map<Match, Backstory>) -> Text {
     {game.stone.text.verses.map(verse => "  {verse.translation}").join("\n")}
 
     Final credit: {pages.scores(game.papers)}.
-    {if game.is_over() { verdict(game.papers) } else { "You left early, so nobody wins." }}
+    {if game.is_over() { who_won(game.papers) } else { "You left early, so nobody wins." }}
     """
 }
 
@@ -68,7 +68,7 @@ fn how_it_was_read(papers: [Paper], backstories: Map<Match, Backstory>) -> Text 
   "\nHOW IT WAS READ\n{lines.join("\n")}\n"
 }
 
-fn verdict(papers: [Paper]) -> Text {
+fn who_won(papers: [Paper]) -> Text {
   match journal.leaders(papers) {
     [:you] => "You win. History will say that you were first to read the stone."
     [winner] => "{winner.title} wins, and will be remembered as the first to read the stone."

@@ -36,10 +36,10 @@ test "after only wrong claims, every match is nobody's, and the errata follow in
 test "the most credit wins, and a tie is shared" {
   pair = helpers.pair("ba", "##")
   yours = Paper { author: :you, pair, verdict: :link, is_proven: true }
-  expect verdict([yours]).starts_with("You win.")
-  expect verdict([yours, Paper { ..yours, author: :orlo, verdict: :breakthrough }])
+  expect who_won([yours]).starts_with("You win.")
+  expect who_won([yours, Paper { ..yours, author: :orlo, verdict: :breakthrough }])
     .starts_with("Dr. Orlo wins")
-  expect verdict([yours, Paper { ..yours, author: :quill }])
+  expect who_won([yours, Paper { ..yours, author: :quill }])
     == "You and Prof. Quill share the honor."
 }
 
@@ -48,7 +48,7 @@ test "whoever ties, they're listed with commas and one last and" {
   if tied.size < 2 { return }
   pair = helpers.pair("ba", "##")
   papers = tied.map(author => Paper { author, pair, verdict: :link, is_proven: true })
-  (others, last) = verdict(papers).cut_text(" and ")
+  (others, last) = who_won(papers).cut_text(" and ")
   expect others.split_text(", ").list() == tied[..tied.size - 1].map(scholar => scholar.title)
   expect last == "{tied[tied.size - 1].title} share the honor."
 }

@@ -16,14 +16,14 @@ pub fn refusal(reason: Refusal) -> Text {
   }
 }
 
-// `view` is the player's once the round is over, and `answers` has the rivals' moves in order.
-pub fn round_and_prompt(view: View, move: Move, answers: [Decision]) -> Text {
-  "{round(view, move, answers)}\n\n{pages.prompt(view)}"
+// `view` is the player's once the round is over, and `rival_decisions` are in turn order.
+pub fn round_and_prompt(view: View, move: Move, rival_decisions: [Decision]) -> Text {
+  "{round(view, move, rival_decisions)}\n\n{pages.prompt(view)}"
 }
 
-pub fn round(view: View, move: Move, answers: [Decision]) -> Text {
+pub fn round(view: View, move: Move, rival_decisions: [Decision]) -> Text {
   var lines = own_turn(view, move), scholar = view.me
-  for decision in answers {
+  for decision in rival_decisions {
     scholar = scholar.next()
     lines.append(rival_turn(view, scholar, decision))
   }

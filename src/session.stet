@@ -18,7 +18,8 @@ pub type Session {
   game: Game,
   rng: Rng,
   backstories: Map<Match, Backstory> = Map(),  // One for each paper, secret until the glossary.
-  answers: List<Decision> = [],  // What the rivals did and said after the player's latest move.
+  // What the rivals did and said after the player's latest move.
+  rival_decisions: List<Decision> = [],
   pub readonly is_finished: Bool = false,
 }
 
@@ -85,8 +86,8 @@ pub fn Session.respond(edit self, line: Str) -> Text uses nothing {
     or (last rival.decide(_, _, left) returned _ and @rng == left)
 
   // What they're reported to say is what they decided.
-  claim identical(@answers, old @answers) or every answer in @answers {
-    any rival.decide(_, _, _) returned decision { identical(decision, answer) }
+  claim identical(@rival_decisions, old @rival_decisions) or every reported in @rival_decisions {
+    any rival.decide(_, _, _) returned decision { identical(decision, reported) }
   }
 
   // The glossary, which shows the answer, comes only when the game is over or the player quits.
@@ -99,7 +100,7 @@ pub fn Session.respond(edit self, line: Str) -> Text uses nothing {
   if line.is_blank() { return pages.prompt(view) }
   typed = command.parse(line) catch mistake { return mistake.message }
   match typed {
-    :play(move) => @answer_move(move)
+    :play(move) => @respond_to_move(move)
     :fragments => pages.fragments(view)
     :notes => notebook.notes(view)
     :journal => pages.papers(view)
@@ -130,7 +131,9 @@ pub fn replies_keep_secrets(take a: Session, take b: Session, line: Str) -> Proo
   reply_b = b.respond(line)
   are_alike = look_alike(a, b) and not a.is_finished and not b.is_finished
   proof_only(
-    if were_alike and are_alike and say_the_same(a.answers, b.answers) { reply_a == reply_b }
+    if were_alike and are_alike and say_the_same(a.rival_decisions, b.rival_decisions) {
+      reply_a == reply_b
+    }
   )
 }
 
@@ -149,18 +152,19 @@ spec fn say_the_same(a: [Decision], b: [Decision]) -> Bool {
   }
 }
 
-fn Session.answer_move(edit self, move: Move) -> Text {
+fn Session.respond_to_move(edit self, move: Move) -> Text {
   claim if old @game.turn == :you { @is_finished or @game.turn == :you }
   claim if @is_finished and not old @is_finished { @game.is_over() }
   claim match (old @game).refusal(move) {
     some(reason) => result == report.refusal(reason)
-    none => @is_finished or result == report.round_and_prompt(@game.view(:you), move, @answers)
+    none =>
+      @is_finished or result == report.round_and_prompt(@game.view(:you), move, @rival_decisions)
   }
 
   @play_round(move) catch refusal { return report.refusal(refusal) }
   view = @game.view(:you)
-  if not @game.is_over() { return report.round_and_prompt(view, move, @answers) }
-  news = report.round(view, move, @answers)
+  if not @game.is_over() { return report.round_and_prompt(view, move, @rival_decisions) }
+  news = report.round(view, move, @rival_decisions)
   "{news}\n\nWith that, the journal settles every sign.\n\n{@finish()}"
 }
 
@@ -174,7 +178,7 @@ fn Session.play_round(edit self, move: Move) {
   }
 
   @play(move)
-  @answers = []
+  @rival_decisions = []
   while not @game.is_over() {
     decreases match @game.turn {
       :orlo => 2
@@ -185,7 +189,7 @@ fn Session.play_round(edit self, move: Move) {
     temper = temper_of(@game.turn) else break
     decision = rival.decide(@game.view(@game.turn), temper, edit @rng)
     @play(decision.move) catch _ { panic("a rival chose a move that isn't allowed") }
-    @answers.push(decision)
+    @rival_decisions.push(decision)
   }
 }
 

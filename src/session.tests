@@ -179,7 +179,7 @@ test "the rivals play as they would if each had only their own view" (seed: Int)
       }
     }
 
-    _ = session.answer_move(move)
+    _ = session.respond_to_move(move)
     expect session.game == game
   }
 }

@@ -87,7 +87,7 @@ fn is_sound(step: Step, before: [Step]) -> Bool {
   step.fact.crossed_out().all(pair => deduction.rules_out(evidence, pair))
 }
 
-pub spec fn explain(steps: [Step], listed: [Source], conclusion: Conclusion) -> Bool {
+pub spec fn is_explanation(steps: [Step], listed: [Source], conclusion: Conclusion) -> Bool {
   (every at in 0..steps.size { follows(steps[at], steps[..at]) })
     // The steps name all the listed sources, and no others.
     and (every step in steps {
@@ -107,7 +107,7 @@ pub spec fn explain(steps: [Step], listed: [Source], conclusion: Conclusion) -> 
 }
 
 pub fn check(steps: [Step], listed: [Source], conclusion: Conclusion) -> Bool {
-  claim if result { explain(steps, listed, conclusion) }
+  claim if result { is_explanation(steps, listed, conclusion) }
 
   for at, step in steps {
     if not is_sound(step, steps[..at]) { return false }

@@ -40,6 +40,6 @@ for seed in range(GAME_COUNT // 4):
     play(seed, 0.8, is_refereed=True)
 
 # At most one explanation in fifty may take trying each case.
-for verdict in [" proves ", " rules out "]:
-    counts = collections.Counter("each case" in reply for reply in ordinary if verdict in reply and "Step by step" in reply)
-    assert counts[False] > 0 and 50 * counts[True] <= counts[False] + counts[True], (verdict, counts)
+for finding in [" proves ", " rules out "]:
+    counts = collections.Counter("each case" in reply for reply in ordinary if finding in reply and "Step by step" in reply)
+    assert counts[False] > 0 and 50 * counts[True] <= counts[False] + counts[True], (finding, counts)
