@@ -1,5 +1,6 @@
 // The reply to `why`. It's drawn from the player's own View, so it knows no more than they do.
 import ./advice
+import ./citations
 import ./clues { Clue, Line }
 import ./deduction
 import ./derivation
@@ -14,7 +15,7 @@ import ./stone { Fragment, FragmentId }
 pub fn why(view: View, pair: Match) -> Text {
   held = sources.held_by(view)
   conclusion = sources.conclude(held, pair) else return open_pair(view, pair)
-  chosen = sources.choose(held, conclusion)
+  chosen = citations.choose(held, conclusion)
   grounds = """
     Your evidence {if conclusion.is_match { "proves" } else { "rules out" }} that {pair}.
     That rests on:

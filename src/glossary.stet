@@ -1,4 +1,5 @@
 // The page that ends a game. It's the only one that shows the answer.
+import ./citations
 import ./explanation
 import ./game { Game }
 import ./journal { Paper, Scholar }
@@ -60,7 +61,7 @@ fn how_it_was_read(papers: [Paper], backstories: Map<Match, Backstory>) -> Text 
   if discoveries.is_empty() { return "" }
   lines = discoveries.map(paper => {
     backstory = backstories.get(paper.pair) else panic("every paper's sources are recorded")
-    chosen = sources.choose(backstory.held, Conclusion { pair: paper.pair, is_match: true })
+    chosen = citations.choose(backstory.held, Conclusion { pair: paper.pair, is_match: true })
     sentence = "{paper.pair}, by {paper.author.title}, from {explanation.in_brief(chosen)}."
     pages.wrapped("  {sentence}", indent: 4)
   })

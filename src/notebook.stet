@@ -1,5 +1,6 @@
 // Help with the player's own reasoning. It knows no more than they do.
 import random
+import ./citations
 import ./deduction
 import ./explanation
 import ./game { View }
@@ -91,7 +92,7 @@ pub fn hint(view: View) -> Text {
 pub fn nudge(view: View) -> Text {
   provable = offers(view)
   Offer { pair, verdict } = provable.max_by(offer => offer.verdict.credit) else return hint(view)
-  chosen = sources.choose(sources.held_by(view), Conclusion { pair, is_match: true })
+  chosen = citations.choose(sources.held_by(view), Conclusion { pair, is_match: true })
   script = script_names[pair.second.script]
   """
     Look for {pair.first.glyph()} in {script}. That match would earn {pages.points(verdict)}.

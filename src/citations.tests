@@ -1,5 +1,7 @@
 import ./game { Game }
 import ./helpers { new_game, pair, paper }
+import ./sources { conclude, held_by }
+import ./stone { FragmentId }
 
 // You study these fragments of stone 1, while the rivals study others.
 fn game_after(studies: [FragmentId]) -> Game {
