@@ -1,5 +1,8 @@
-// Finds a few simple steps from sources to a conclusion. Whatever takes the fewest steps is worked
-// out first, so the conclusion is reached by a short route.
+// Finds a few simple steps from sources to a conclusion. Read sources.stet and steps.stet first.
+//
+// It starts with what each source allows. Each round then lists the steps that could come next, by
+// the rules at the end of this file, and adds those that have the fewest steps behind them. So the
+// conclusion is reached by a short route, and the steps that aren't on that route are dropped.
 import ./clues { Line }
 import ./signs { Script, Sign, word_count }
 import ./sources { Conclusion, Source }
@@ -40,15 +43,7 @@ pub fn simple_steps(listed: [Source], conclusion: Conclusion) -> List<Step>? {
 
   for _ in 0..most_rounds {
     if derivation.steps_to(conclusion) is some(found) { return found }
-    closing = derivation.closing_steps(conclusion)
-    next = closing + derivation.next_steps()
-    lengths = next.map(step => derivation.route_to(step).size)
-    shortest = try lengths.min()
-    for at, step in next {
-      if lengths[at] == shortest and (at < closing.size or derivation.is_new(step.fact)) {
-        derivation.add(step)
-      }
-    }
+    if not derivation.advance(conclusion) { return none }
   }
 
   panic("there's only so much to work out")
@@ -83,6 +78,39 @@ fn Derivation.known(self, sign: Sign, script: Script) -> [Entry] {
   @entries.get((sign, script)) else panic("a sign is only matched in other scripts")
 }
 
+// Adds one round of steps. Returns false if there's nothing more to work out.
+fn Derivation.advance(edit self, conclusion: Conclusion) -> Bool {
+  next = @shortest_of(@next_steps())
+  if @closing_step(conclusion) is some(closing)
+      and next.all(step => @route_to(closing).size <= @route_to(step).size) {
+    @add(closing)
+    return true
+  }
+
+  // Each was new when it was listed, but an earlier one of this round may have said as much.
+  for step in next {
+    if @is_new(step.fact) { @add(step) }
+  }
+
+  not next.is_empty()
+}
+
+// Keeps the steps that tie for the shortest route, in order.
+fn Derivation.shortest_of(self, take candidates: List<Step>) -> List<Step> {
+  var shortest = List<Step>(), least = Int.max_value()
+  for step in take candidates {
+    length = @route_to(step).size
+    if length < least {
+      shortest.clear()
+      least = length
+    }
+
+    if length == least { shortest.push(step) }
+  }
+
+  shortest
+}
+
 fn Derivation.add(edit self, step: Step) {
   at = @steps.size
   @routes.push(@route_to(step) + [at])
@@ -114,6 +142,7 @@ fn Derivation.route_to(self, step: Step) -> List<Size> {
   route
 }
 
+// Whether no single entry says as much already.
 fn Derivation.is_new(self, fact: Fact) -> Bool {
   @known(fact.sign, fact.options.script)
     .all(entry => entry.options.signs().any(sign => not fact.options.has[sign.place]))
@@ -149,17 +178,24 @@ fn says(known: Fact, fact: Fact) -> Bool {
       and known.options.signs().all(sign => fact.options.has[sign.place]))
 }
 
-// If both signs have other matches, it's no news that they differ, but a step still has to say so.
-fn Derivation.closing_steps(self, conclusion: Conclusion) -> List<Step> {
-  if conclusion.is_match { return [] }
-  steps.statements_of(conclusion).flat_map(fact => @taken(fact.sign, fact.options.others()))
+// A step that rules the pair out because one of its signs is taken. It needn't be new: if both
+// signs have other matches, it's no news that they differ, but a step still has to say so.
+fn Derivation.closing_step(self, conclusion: Conclusion) -> Step? {
+  if conclusion.is_match { return none }
+  steps.statements_of(conclusion)
+    .flat_map(fact => @taken(fact.sign, fact.options.others()))
+    .min_by(step => @route_to(step).size)
 }
 
+// Every step that one of the rules allows now, and that says something new.
 fn Derivation.next_steps(self) -> List<Step> {
   var next = List<Step>()
   for (sign, script), known in @entries {
     options = left_by(known, script)
-    for via in @known(sign, 3 - sign.script - script) { next.append(@chains(sign, via, options)) }
+    for via in @known(sign, signs.third_script(sign.script, script)) {
+      next.append(@steps_via(sign, via, options))
+    }
+
     next.append(@taken(sign, options))
     if @left(Fact { sign, options }) is some(step) { next.push(step) }
   }
@@ -201,13 +237,14 @@ fn Derivation.taken(self, sign: Sign, options: Line) -> List<Step> {
 }
 
 // Follows a sign by way of the third script, to its match or to cross out some of its options.
-fn Derivation.chains(self, sign: Sign, via: Entry, options: Line) -> List<Step> {
+fn Derivation.steps_via(self, sign: Sign, via: Entry, options: Line) -> List<Step> {
   // If two signs have no option in common, then one has few, and the chain can start from that one.
   if not (Fact { sign, options: via.options }).has_few_options() { return [] }
-  var found = options.signs()
-    .filter_map(other => @chain(sign, via, options.script, onward => not onward.has[other.place]))
+  var found = options.signs().filter_map(
+    other => @chain_step(sign, via, options.script, onward => not onward.has[other.place])
+  )
   if via.options.size() == 1
-      and @chain(sign, via, options.script, onward => onward.size() == 1) is some(step) {
+      and @chain_step(sign, via, options.script, onward => onward.size() == 1) is some(step) {
     found.insert(0, step)
   }
 
@@ -215,7 +252,7 @@ fn Derivation.chains(self, sign: Sign, via: Entry, options: Line) -> List<Step> 
 }
 
 // Goes on from each sign that this one may mean in the third script, by an entry that's useful.
-fn Derivation.chain(
+fn Derivation.chain_step(
   self,
   sign: Sign,
   via: Entry,

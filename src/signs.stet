@@ -25,6 +25,14 @@ pub fn signs_of(script: Script) -> List<Sign> {
   List.filled_by(word_count, place => Sign { script, place })
 }
 
+// The script that's neither of these two.
+pub fn third_script(a: Script, b: Script) -> Script {
+  require a != b
+  claim result != a and result != b
+
+  3 - a - b  // The three scripts are numbered 0, 1 and 2, which add up to 3.
+}
+
 pub fn Sign.glyph(self) -> Str { glyphs[@script][@place] }
 
 // Finds the sign that's written this way, in either case.
