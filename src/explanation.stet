@@ -5,12 +5,11 @@ import ./clues { Clue, Line }
 import ./deduction
 import ./derivation
 import ./game { View }
-import ./journal { Paper }
-import ./pages
 import ./signs { Match, Script, Sign, script_names }
-import ./sources { Source }
+import ./sources
 import ./steps { Fact, Step }
 import ./stone { Fragment, FragmentId }
+import ./wording { in_brief, in_full, numbered, series, whose, wrapped }
 
 pub fn why(view: View, pair: Match) -> Text {
   held = sources.held_by(view)
@@ -26,15 +25,15 @@ pub fn why(view: View, pair: Match) -> Text {
   "{grounds}\nStep by step:\n{step_by_step(derivation.find_steps(chosen, conclusion))}"
 }
 
-fn one_of(listed: [Sign]) -> Text { pages.series(listed.map(sign => "{sign.glyph()}"), "or") }
+fn one_of(listed: [Sign]) -> Text { series(listed.map(sign => "{sign.glyph()}"), "or") }
 
-fn all_of(listed: [Sign]) -> Text { pages.series(listed.map(sign => "{sign.glyph()}"), "and") }
+fn all_of(listed: [Sign]) -> Text { series(listed.map(sign => "{sign.glyph()}"), "and") }
 
 fn step_by_step(found: [Step]) -> Text {
   List
     .filled_by(found.size, at => {
       number = "{at + 1}".pad_start(3)
-      pages.wrapped("{number}. {statement(found[at].fact)}, {reason(found[at])}.", indent: 5)
+      wrapped("{number}. {statement(found[at].fact)}, {reason(found[at])}.", indent: 5)
     })
     .join("\n")
 }
@@ -99,40 +98,6 @@ fn onward(fact: Fact, via: Line) -> Text {
   if via.signs() is [middle] { return "{middle.glyph()} {predicate(fact)}" }
   ends = one_of(telling_signs(fact))
   "{if fact.has_few_options() { "each" } else { "none" }} of those means {ends}"
-}
-
-fn in_full(source: Source) -> Text {
-  match source {
-    :fragment(id, fragment) =>
-      "fragment {id + 1}:  {fragment.face}  has the same words as  {fragment.crusted}"
-    :paper(paper) => "{whose(paper)} that {paper.pair}"
-  }
-}
-
-// Names sources in a sentence, with fragments by number alone.
-pub fn in_brief(chosen: [Source]) -> Text {
-  var ids = List<Int>(), phrases = List<Text>()
-  for source in chosen {
-    match source {
-      :fragment(id, _) => ids.push(id)
-      :paper(_) => phrases.push(in_full(source))
-    }
-  }
-
-  if not ids.is_empty() { phrases.insert(0, numbered("fragment", ids)) }
-  if phrases.size > 1 { phrases[phrases.size - 1].insert(0, "and ") }
-  phrases.join(", ")
-}
-
-// Counts from 1, as in "fragments 2 and 3".
-fn numbered(noun: Str, indexes: [Int]) -> Text {
-  numbers = pages.series(indexes.map(index => "{index + 1}"), "and")
-  if indexes.size == 1 { "{noun} {numbers}" } else { "{noun}s {numbers}" }
-}
-
-fn whose(paper: Paper) -> Text {
-  owner: Text = if paper.author == :you { "your" } else { "{paper.author.title}'s" }
-  if paper.verdict == :wrong { "{owner} wrong paper" } else { "{owner} paper" }
 }
 
 fn open_pair(view: View, pair: Match) -> Text {

@@ -94,7 +94,7 @@ fn is_sure_to_settle(view: View, id: FragmentId, asked: Match) -> Bool {
     var crusted = Line { script: crusted_script, has: [false; word_count] }
     for place in 0..word_count { crusted.has[place] = ((bits >> place) & 1) == 1 }
     if crusted.size() != face.size() { continue }
-    found = Source.fragment(id, Fragment { face, crusted })
+    found = sources.Source.fragment(id, Fragment { face, crusted })
     if sources.conclude(held + [found], asked) is none { return false }
   }
 

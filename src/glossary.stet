@@ -1,12 +1,11 @@
 // The page that ends a game. It's the only one that shows the answer.
 import ./citations
-import ./explanation
 import ./game { Game }
 import ./journal { Paper, Scholar }
-import ./pages
 import ./reading { Word }
 import ./signs { Match, word_count }
 import ./sources { Conclusion, Source }
+import ./wording
 
 // What the journal doesn't tell about a paper.
 pub data Backstory {
@@ -23,12 +22,12 @@ pub fn page(game: Game, backstories: Map<Match, Backstory>) -> Text {
 
   """
     THE GLOSSARY
-    {pages.columns(rows)}
+    {wording.columns(rows)}
     {how_it_was_read(game.papers, backstories)}
     THE STONE READS
     {game.stone.text.verses.map(verse => "  {verse.translation}").join("\n")}
 
-    Final credit: {pages.scores(game.papers)}.
+    Final credit: {wording.scores(game.papers)}.
     {if game.is_over() { who_won(game.papers) } else { "You left early, so nobody wins." }}
     """
 }
@@ -47,7 +46,7 @@ fn entry(game: Game, word: Word, backstories: Map<Match, Backstory>) -> List<Lis
 }
 
 fn row(heading: Text, paper: Paper, backstories: Map<Match, Backstory>) -> List<Text> {
-  var cells = [heading] + pages.paper_row(paper)
+  var cells = [heading] + wording.paper_row(paper)
   if backstories.get(paper.pair) is some(backstory) and backstory.unlocked > 0 {
     cells.push("{backstory.unlocked}")
   }
@@ -62,8 +61,8 @@ fn how_it_was_read(papers: [Paper], backstories: Map<Match, Backstory>) -> Text 
   lines = discoveries.map(paper => {
     backstory = backstories.get(paper.pair) else panic("every paper's sources are recorded")
     chosen = citations.choose(backstory.held, Conclusion { pair: paper.pair, is_match: true })
-    sentence = "{paper.pair}, by {paper.author.title}, from {explanation.in_brief(chosen)}."
-    pages.wrapped("  {sentence}", indent: 4)
+    sentence = "{paper.pair}, by {paper.author.title}, from {wording.in_brief(chosen)}."
+    wording.wrapped("  {sentence}", indent: 4)
   })
 
   "\nHOW IT WAS READ\n{lines.join("\n")}\n"
@@ -73,6 +72,6 @@ fn who_won(papers: [Paper]) -> Text {
   match journal.leaders(papers) {
     [:you] => "You win. History will say that you were first to read the stone."
     [winner] => "{winner.title} wins, and will be remembered as the first to read the stone."
-    leaders => "{pages.series(leaders.map(scholar => scholar.title), "and")} share the honor."
+    leaders => "{wording.series(leaders.map(scholar => scholar.title), "and")} share the honor."
   }
 }

@@ -2,14 +2,13 @@
 import random
 import ./citations
 import ./deduction
-import ./explanation
 import ./game { View }
 import ./grid { Grid }
 import ./journal { Verdict }
 import ./outlook { Outlook }
-import ./pages
 import ./signs { Match, Script, Sign, script_names }
 import ./sources { Conclusion }
+import ./wording
 
 // Does the bookkeeping, and leaves the chains of deduction to the player.
 pub fn notes(view: View) -> Text {
@@ -79,13 +78,13 @@ pub fn hint(view: View) -> Text {
     Offer { pair, verdict } = offer
     rows.push([
       "{pair}",
-      pages.points(verdict),
+      wording.points(verdict),
       "about {outlook.giveaway(pair).matches.to_fixed(1)}",
       "{(100.0 * outlook.chance_of_scoop(pair)).to_fixed(0)}% likely",
     ])
   }
 
-  pages.columns(rows)
+  wording.columns(rows)
 }
 
 // Points to the provable match that earns most, and stops short of naming its second sign.
@@ -95,7 +94,7 @@ pub fn nudge(view: View) -> Text {
   chosen = citations.choose(sources.held_by(view), Conclusion { pair, is_match: true })
   script = script_names[pair.second.script]
   """
-    Look for {pair.first.glyph()} in {script}. That match would earn {pages.points(verdict)}.
-    {pages.wrapped("It follows from {explanation.in_brief(chosen)}.", indent: 2)}
+    Look for {pair.first.glyph()} in {script}. That match would earn {wording.points(verdict)}.
+    {wording.wrapped("It follows from {wording.in_brief(chosen)}.", indent: 2)}
     """
 }

@@ -1,10 +1,8 @@
 // What the player can ask to see during a game. It's all drawn from their own View.
-import unicode
 import ./game { View }
-import ./journal { Paper, Scholar, Verdict }
+import ./journal { Scholar }
 import ./signs { script_names }
-
-const width = 80
+import ./wording { columns, paper_row, points, scores }
 
 pub const introduction = """
   FIRST TO READ THE STONE
@@ -47,34 +45,6 @@ pub fn help() -> Text {
     """
 }
 
-pub fn points(verdict: Verdict) -> Text {
-  if verdict.credit > 0 { "+{verdict.credit}" } else { "{verdict.credit}" }
-}
-
-// Breaks a long sentence at its commas, so that no match or name is split between two lines.
-pub fn wrapped(sentence: Str, indent: Size) -> Text {
-  var lines = List<Text>()
-  for phrase in sentence.replace(", ", ",\n").lines() {
-    if edit lines.last() is some(line) and line.size + 1 + phrase.size <= width {
-      line.add(" {phrase}")
-    } else {
-      lines.push("{" ".repeat(if lines.is_empty() { 0 } else { indent })}{phrase}")
-    }
-  }
-
-  lines.join("\n")
-}
-
-test "a line may fill the width, and no more" {
-  long = "x".repeat(74)
-  expect wrapped("{long}, a, b, c", indent: 2) == "{long}, a,\n  b, c"
-  expect wrapped("{long}, a, b", indent: 2) == "{long}, a, b"
-}
-
-pub fn columns(rows: [List<Text>]) -> Text {
-  unicode.format_table(rows, []).lines().map(line => "  {line.trim_end()}").join("\n")
-}
-
 pub fn fragments(view: View) -> Text {
   var rows: List<List<Text>> = [["No.", "Face", "Under the crust", "Studied by"]]
   for id, exhibit in view.exhibits {
@@ -98,15 +68,6 @@ pub fn papers(view: View) -> Text {
   }
 }
 
-pub fn paper_row(paper: Paper) -> List<Text> {
-  basis = if paper.is_proven { "proven" } else { "conjecture" }
-  ["{paper.pair}", paper.author.title, basis, "{points(paper.verdict)} {paper.verdict.name}"]
-}
-
-pub fn scores(published: [Paper]) -> Text {
-  Scholar.all.map(scholar => "{scholar.title} {journal.score(published, scholar)}").join(", ")
-}
-
 pub fn prompt(view: View) -> Text {
   round = (view.studies.size + view.papers.size) / Scholar.all.size + 1
   count = view.provable().size
@@ -117,10 +78,4 @@ pub fn prompt(view: View) -> Text {
   }
 
   "-- Round {round}: {scores(view.papers)} --\n{news} Your move?"
-}
-
-// Writes a list as a sentence would, as in "1, 2 and 3".
-pub fn series(items: [Text], conjunction: Str) -> Text {
-  if items.size < 2 { return items.join("") }
-  "{items[..items.size - 1].join(", ")} {conjunction} {items[items.size - 1]}"
 }

@@ -5,6 +5,7 @@ import ./journal { Paper, Scholar }
 import ./pages
 import ./rival { Decision }
 import ./signs { Match }
+import ./wording
 
 pub fn refusal(reason: Refusal) -> Text {
   match reason {
@@ -35,7 +36,7 @@ fn own_turn(view: View, move: Move) -> List<Text> {
   match move {
     :study(id) => {
       fragment = view.fragment(id) else panic("a study cleans its fragment")
-      ["You study fragment {id + 1}:  {fragment.face}  has the same words as  {fragment.crusted}"]
+      ["You study {wording.both_lines(id, fragment)}"]
     }
     :publish(pair) => {
       paper = view.papers[place_in_journal(view, pair)]
@@ -89,7 +90,7 @@ fn remark(decision: Decision) -> Text {
 }
 
 fn outcome(paper: Paper) -> Text {
-  points = pages.points(paper.verdict)
+  points = wording.points(paper.verdict)
   match paper.verdict {
     :link => "  A new link: {points}."
     :footnote => "  A footnote, since the journal implied it: {points}."
