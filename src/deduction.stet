@@ -5,7 +5,12 @@ import random { Rng }
 import ./clues { Clue, fits, is_forced, is_ruled_out, settles }
 import ./grid as grids { Grid }
 import ./reading { Reading, Word }
-import ./signs { Match, Script, Sign, word_count }
+import ./signs { Match, Script, Sign, match_count, word_count }
+
+// Random numbers for a search or an estimate that isn't a rival's own. The seed is fixed so that
+// the same evidence always gets the same reply, and asking uses up none of the rivals' numbers. Any
+// seed would do, but another would reorder `forced_matches`, and so change how old stones play.
+pub fn fixed_rng() -> Rng { random.new(0) }
 
 pub fn forces(evidence: [Clue], pair: Match) -> Bool {
   claim result == is_forced(evidence, pair)
@@ -16,7 +21,7 @@ pub fn forces(evidence: [Clue], pair: Match) -> Bool {
 pub fn rules_out(evidence: [Clue], pair: Match) -> Bool {
   claim result == is_ruled_out(evidence, pair)
 
-  var grid = Grid.of(evidence), rng = random.new(0)
+  var grid = Grid.of(evidence), rng = fixed_rng()
   grid.note(:confirmed(pair))
   search(grid, edit rng) is none
 }
@@ -36,13 +41,12 @@ pub fn possible_meanings(evidence: [Clue], sign: Sign, script: Script) -> List<S
 
 pub fn forced_matches(evidence: [Clue]) -> List<Match> {
   claim every pair: Match { result.has(pair) == is_forced(evidence, pair) }
-  claim (result.size == 3 * word_count) == settles(evidence)
+  claim (result.size == match_count) == settles(evidence)
 
   // A forced match is in every reading that fits, so any one of them lists all the candidates.
-  var rng = random.new(0)
-  reading = imagine(evidence, edit rng)
+  reading = any_reading(evidence)
   forced = reading.matches().filter(pair => forces(evidence, pair))
-  prove if forced.size == 3 * word_count { settles(evidence) } by {
+  prove if forced.size == match_count { settles(evidence) } by {
     one_reading_settles(evidence, reading)
   }
 
@@ -52,7 +56,7 @@ pub fn forced_matches(evidence: [Clue]) -> List<Match> {
 pub fn is_conclusive(evidence: [Clue]) -> Bool {
   claim result == settles(evidence)
 
-  forced_matches(evidence).size == 3 * word_count
+  forced_matches(evidence).size == match_count
 }
 
 // Draws one of the readings that fit the evidence. Any can come up, though not equally often.
@@ -60,6 +64,14 @@ pub fn imagine(evidence: [Clue], edit rng: Rng) -> Reading {
   claim fits(result, evidence)
 
   search(Grid.of(evidence), edit rng) else panic("the evidence contradicts itself")
+}
+
+// One reading that fits the evidence, and always the same one.
+pub fn any_reading(evidence: [Clue]) -> Reading {
+  claim fits(result, evidence)
+
+  var rng = fixed_rng()
+  imagine(evidence, edit rng)
 }
 
 // Leaves the grid pinning just the matches that it forces. `known` is any reading that it allows.
@@ -126,7 +138,7 @@ fn may_mean(grid: Grid, reading: Reading, sign: Sign, word: Word) -> Bool {
 fn grid_forces(take grid: Grid, pair: Match) -> Bool {
   claim result == (old grid).forces(pair)
 
-  var rng = random.new(0)
+  var rng = fixed_rng()
   grid.note(:refuted(pair))
   search(grid, edit rng) is none
 }

@@ -4,7 +4,7 @@
 // the rules at the end of this file, and adds those that have the fewest steps behind them. So the
 // conclusion is reached by a short route, and the steps that aren't on that route are dropped.
 import ./clues { Line }
-import ./signs { Script, Sign, word_count }
+import ./signs { Script, Sign, sign_count, word_count }
 import ./sources { Conclusion, Source }
 import ./steps { Fact, Step }
 
@@ -20,7 +20,7 @@ type Derivation {
 
 // Each round adds an entry that's narrower than any before it, or crosses a sign out. Either can
 // happen just so often for each sign and each other script.
-const most_rounds = 2 * word_count * (3 * word_count * 2)
+const most_rounds = 2 * word_count * (sign_count * 2)
 
 // The sources have to force the conclusion, with none to spare.
 pub fn find_steps(listed: [Source], conclusion: Conclusion) -> List<Step> {

@@ -4,7 +4,7 @@ part proofs/grid
 
 import ./clues { Clue, Line, agrees, fits }
 import ./reading { Reading }
-import ./signs { Match, Place, Script, Sign, word_count }
+import ./signs { Match, Place, Script, Sign, sign_count, word_count }
 
 // Whether a sign may mean the same as each sign of each script.
 type Row = [[Bool; word_count]; 3]

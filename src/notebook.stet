@@ -1,5 +1,4 @@
 // Help with the player's own reasoning. It knows no more than they do.
-import random
 import ./citations
 import ./deduction
 import ./game { View }
@@ -51,8 +50,7 @@ data Offer { pair: Match, verdict: Verdict }
 fn offers(view: View) -> List<Offer> {
   // Whatever the journal forces is in every reading that fits, so any of them gives the same
   // verdict.
-  var rng = random.new(0)
-  reading = deduction.imagine(view.evidence(), edit rng)
+  reading = deduction.any_reading(view.evidence())
   public = deduction.forced_matches(journal.public_evidence(view.papers))
   view.provable().map(pair => Offer {
     pair,
@@ -62,7 +60,7 @@ fn offers(view: View) -> List<Offer> {
 
 // Lists what the player can prove, with the estimates that a rival would make in their place.
 pub fn hint(view: View) -> Text {
-  var rng = random.new(0)
+  var rng = deduction.fixed_rng()
   outlook = Outlook(view, edit rng)
   provable = offers(view)
   if provable.is_empty() {

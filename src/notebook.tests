@@ -1,3 +1,4 @@
+import random
 import ./game { Game }
 import ./helpers {
   after_random_moves, after_three_guesses, after_three_studies, new_game, pair, session_after,

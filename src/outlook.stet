@@ -9,7 +9,7 @@ import ./game { View }
 import ./grid { Grid }
 import ./journal { Scholar, Verdict }
 import ./reading { Reading }
-import ./signs { Match, word_count }
+import ./signs { Match, match_count, word_count }
 import ./stone { Exhibit, FragmentId }
 
 const world_count = 24
@@ -134,7 +134,7 @@ pub fn Outlook.giveaway(self, pair: Match) -> Giveaway {
     public = world.after(@public, news)
 
     // The game would end, so nobody gains.
-    if public.uncrossed_pair_count() == 3 * word_count { continue }
+    if public.uncrossed_pair_count() == match_count { continue }
 
     informed = world.others.map(grid => world.after(grid, news))
     for word in 0..word_count {

@@ -1,6 +1,6 @@
 // A reading says what every sign means. One is the truth, and scholars imagine others.
 import random { Rng }
-import ./signs { Match, Place, Script, Sign, word_count }
+import ./signs { Match, Place, Script, Sign, match_count, word_count }
 
 pub type Word = Int where 0 <= it < word_count
 
@@ -82,7 +82,7 @@ pub fn Reading.matches_for(self, word: Word) -> List<Match> {
 }
 
 pub fn Reading.matches(self) -> List<Match> {
-  claim result.size == 3 * word_count
+  claim result.size == match_count
   claim every pair: Match { result.has(pair) == @has(pair) }
 
   var matches = List<Match>()
@@ -100,7 +100,7 @@ pub fn Reading.matches(self) -> List<Match> {
 test "a reading lists exactly the matches that it has" (seed: Int, pair: Match) {
   var rng = random.new(seed)
   reading = Reading.shuffled(edit rng)
-  expect Set.of(reading.matches()).size == 3 * word_count
+  expect Set.of(reading.matches()).size == match_count
   expect reading.matches().has(pair) == reading.has(pair)
 }
 

@@ -3,7 +3,7 @@ import random { Rng }
 import ./clues { is_forced }
 import ./deduction
 import ./game { Move, Study, View }
-import ./journal
+import ./journal { Verdict }
 import ./outlook { Outlook }
 import ./signs { Match }
 import ./stone { FragmentId }
@@ -14,6 +14,20 @@ pub data Temper { caution: F64, least_chance: F64? }
 
 pub const guarded = Temper { caution: 0.8, least_chance: none }
 pub const bold = Temper { caution: 0.25, least_chance: 0.45 }
+
+// A claim that someone else could make first may not keep, so it counts for up to this much more.
+const scoop_premium = 0.5
+
+// A study earns nothing until later turns publish what it found, one match at a time. So however
+// much it promises, it's worth less than publishing a link now.
+const study_value_limit = F64(Verdict.link.credit)
+
+// A study that promises this many points, which is two links, is worth half of that limit.
+const promise_for_half_value = 4.0
+
+// A study that proves nothing still narrows things down. Crossing out this many pairs counts as a
+// point of promise.
+const crossings_per_point = 10.0
 
 // `giveaway` is how many matches a claim is expected to unlock for the others.
 pub data Decision { move: Move, giveaway: F64 = 0.0, is_holding_back: Bool = false }
@@ -68,7 +82,7 @@ fn has_more_than_footnotes(view: View, proven: [Match]) -> Bool {
 fn claim_option(outlook: Outlook, temper: Temper, pair: Match) -> Option {
   claim result.decision.move == :publish(pair)
 
-  urgency = 1.0 + outlook.chance_of_scoop(pair) / 2.0
+  urgency = 1.0 + scoop_premium * outlook.chance_of_scoop(pair)
   giveaway = outlook.giveaway(pair)
   Option {
     decision: Decision { move: :publish(pair), giveaway: giveaway.matches },
@@ -76,10 +90,9 @@ fn claim_option(outlook: Outlook, temper: Temper, pair: Match) -> Option {
   }
 }
 
-// A study earns nothing until later turns publish what it found, one match at a time. So its value
-// levels off at a link's.
+// Rises with what the study promises, and levels off.
 fn study_value(outlook: Outlook, fragment: FragmentId) -> F64 {
   prospect = outlook.prospect(fragment)
-  promise = prospect.credit + prospect.crossed_out / 10.0
-  2.0 * promise / (promise + 4.0)
+  promise = prospect.credit + prospect.crossed_out / crossings_per_point
+  study_value_limit * promise / (promise + promise_for_half_value)
 }

@@ -3,6 +3,12 @@
 // The stone's text has this many different words, so each script has this many signs.
 pub const word_count = 7
 
+// The signs of all three scripts together.
+pub const sign_count = 3 * word_count
+
+// The matches in any one reading: a word's three signs make three pairs.
+pub const match_count = 3 * word_count
+
 pub type Script = Int where 0 <= it < 3
 
 // Where a sign comes in its script's own order, which says nothing about its meaning.

@@ -4,13 +4,12 @@ import /src/explanation
 import /src/game { Game }
 import /src/glossary { Backstory }
 import /src/notebook
-import /src/signs { Match, Sign, word_count }
+import /src/signs { Match, Sign, match_count, sign_count, word_count }
 import /src/sources
 import /src/stone { Stone }
 
 fn all_pairs() -> List<Match> {
-  signs =
-    List.filled_by(3 * word_count, at => Sign { script: at / word_count, place: at % word_count })
+  signs = List.filled_by(sign_count, at => Sign { script: at / word_count, place: at % word_count })
   signs.flat_map(a => signs.filter(b => a.script < b.script).map(b => Match.joining(a, b)))
 }
 
@@ -30,7 +29,7 @@ fn slowest_reply(seed: Int, study_count: Size, wrong_count: Size) -> Duration {
   }
 
   wrong = rng.sample(all_pairs().filter(pair => not game.stone.truth.has(pair)), wrong_count)
-  for at, claimed in wrong + rng.sample(game.stone.truth.matches(), 3 * word_count) {
+  for at, claimed in wrong + rng.sample(game.stone.truth.matches(), match_count) {
     if game.is_over() { break }
     view = game.view(game.turn)
     if at == wrong_count {

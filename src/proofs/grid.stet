@@ -74,8 +74,6 @@ proof fn noted_clue_agrees(grid: Grid, reading: Reading, clue: Clue) {
   }
 }
 
-const sign_count = 3 * word_count
-
 // Numbers every cell, so that they can be counted.
 spec fn Grid.is_uncrossed_at(self, cell: Int) -> Bool {
   0 <= cell < sign_count * sign_count
