@@ -2,6 +2,53 @@ import ./deduction
 import ./helpers { Odds, after_three_studies, random_move, session_after, squeezed_lines }
 import ./outlook { Outlook }
 
+test "the example in README.md plays as it's shown" {
+  var session = Session(1)
+  expect session.respond("study 2") == """
+    You study fragment 2:  ke mu  has the same words as  == |+
+    Dr. Orlo studies fragment 10.
+    Prof. Quill studies fragment 12.
+
+    -- Round 2: You 0, Dr. Orlo 0, Prof. Quill 0 --
+    You can't prove anything new yet. Your move?
+    """
+
+  expect session.respond("study 3") == """
+    You study fragment 3:  ke li  has the same words as  <> ==
+    Dr. Orlo studies fragment 9.
+    Prof. Quill studies fragment 9.
+
+    -- Round 3: You 0, Dr. Orlo 0, Prof. Quill 0 --
+    You could prove 3 unpublished matches. Your move?
+    """
+
+  expect session.respond("why mu |+") == """
+    Your evidence proves that mu means |+.
+    That rests on:
+      fragment 2:  ke mu  has the same words as  == |+
+      fragment 3:  ke li  has the same words as  <> ==
+    Step by step:
+      1. mu means == or |+, because mu is on fragment 2.
+      2. mu doesn't mean <> or ==, because fragment 3 has <> and == but not mu.
+      3. mu means |+, the only Wedge sign left for mu by steps 1 and 2.
+    """
+
+  expect session.respond("publish mu |+") == """
+    You publish that mu means |+, and your evidence proves it.
+      A new link: +2.
+    Dr. Orlo publishes that mu means AX, and calls it proven.
+      "By my estimate this gives away 1 match. So be it."
+      A breakthrough: +5. The word is read at last, and it's "heron".
+      That unlocks 1 match for you!
+    Prof. Quill publishes that so means UL, and calls it proven.
+      "By my estimate this gives away 1 match. So be it."
+      A new link: +2.
+
+    -- Round 4: You 2, Dr. Orlo 5, Prof. Quill 2 --
+    You could prove 3 unpublished matches. Your move?
+    """
+}
+
 test "a round shows your find, and only which fragments the rivals took" {
   var session = Session(1)
   expect session.respond("study 1") == """
