@@ -1,4 +1,4 @@
-"""Checks the printed words of why, nudge and HOW IT WAS READ against NOTES.md's rules.
+"""Checks the printed words of why, nudge and HOW IT WAS READ against README.md and NOTES.md.
 
 A source is a fragment's number or a paper's match, and `held` maps each one to its clue, in the
 order that they should be listed. `authors` has each paper's author, and `exhibits` has each

@@ -1,4 +1,4 @@
-"""Works out from README.md's rules what a game should have printed, with a solver of its own.
+"""Works out what README.md and NOTES.md say that a game should print, with a solver of its own.
 
 It takes the fragments' faces from the opening, the answer from the glossary and the moves from
 their announcements. The rest of each line has to follow. So does an estimate, if whoever makes it
